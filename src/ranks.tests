@@ -1,0 +1,43 @@
+import ./plain
+
+fn correlation<A: Ordered, B: Ordered>(xs: [A], ys: [B]) -> F64? {
+  correlations([Ranking.of(xs).ranks, Ranking.of(ys).ranks])[0][1]
+}
+
+test "ties share their ranks" {
+  expect Ranking.of([30, 10, 20, 20]).ranks == [3, -3, 0, 0]
+  expect Ranking.of(["b", "a", "b"]).ranks == [1, -2, 1]
+  expect Ranking.of([0.0, F64.infinity(), -0.0]).ranks == [-1, 2, -1]
+}
+
+test "a NaN can't be ranked, even inside a tuple" {
+  expect Ranking.of([1.0, F64.nan()]) fails Unordered { row: 1 }
+  expect Ranking.of([(1, F64.nan()), (2, 0.0)]) fails Unordered { row: 0 }
+}
+
+test "the textbook example of IQ and hours of television has a correlation of -29/165" {
+  iq = [106, 100, 86, 101, 99, 103, 97, 113, 112, 110]
+  hours = [7, 27, 2, 50, 28, 29, 20, 12, 6, 17]
+  expect correlation(iq, hours) == -29.0 / 165.0
+}
+
+test "columns in the same or the opposite order have a correlation of exactly 1 or -1" {
+  expect correlation([1, 2, 2, 9], ["a", "b", "b", "c"]) == 1.0
+  expect correlation([1, 2, 2, 9], ["c", "b", "b", "a"]) == -1.0
+}
+
+test "a column that doesn't vary has no correlation" {
+  expect correlation([1, 2, 3], [5, 5, 5]) is none
+  expect correlation([1], [2]) is none
+  expect correlation(List<Int>(), List<Int>()) is none
+}
+
+type Few = Int where 0 <= it <= 4
+
+test "correlations match the textbook definition" (rows: List<(Few, i16)>) {
+  xs = rows.map(row => row.0)
+  ys = rows.map(row => row.1)
+  table = correlations([Ranking.of(xs).ranks, Ranking.of(ys).ranks])
+  expect plain.agree(table[0][1], plain.spearman(xs, ys)) and table[1][0] == table[0][1]
+  expect plain.agree(table[0][0], plain.spearman(xs, xs))
+}
