@@ -25,3 +25,32 @@ pub fn spearman<A: Ordered, B: Ordered>(first: [A], second: [B]) -> F64? {
 pub fn agree(a: F64?, b: F64?) -> Bool {
   if a is some(x) and b is some(y) { (x - y).abs() <= 1e-12 } else { a is none and b is none }
 }
+
+pub type Width = Int where 0 <= it <= 7
+pub type Tenths = Int where -10 <= it <= 10
+
+// Makes a well-formed table of targets, which may be contradictory, by cycling through `entries`.
+pub fn targets_from(size: Size, entries: [Tenths]) -> List<List<F64>> {
+  table_of(size, (low, high) => {
+    if entries.is_empty() { return 0.0 }
+    F64(entries[(high * (high - 1) / 2 + low) % entries.size]) / 10.0
+  })
+}
+
+pub fn all_pairs(size: Size, target: F64) -> List<List<F64>> { table_of(size, (_, _) => target) }
+
+pub fn table_of(size: Size, target: fn(Int, Int) -> F64) -> List<List<F64>> {
+  List.filled_by(size, i => {
+    List.filled_by(size, j => if i == j { 1.0 } else { target(min(i, j), max(i, j)) })
+  })
+}
+
+// The square root of the sum of the entries' squared differences.
+pub fn distance(a: [List<F64>], b: [List<F64>]) -> F64 {
+  var sum = 0.0
+  for i, row in a {
+    for j, entry in row { sum += (entry - b[i][j]) * (entry - b[i][j]) }
+  }
+
+  sum.sqrt()
+}

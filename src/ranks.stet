@@ -1,5 +1,5 @@
 // Ranks of ordered values, and the correlation between two columns' ranks.
-import math
+import ./matrices { dot }
 
 // The order of a column's values, without the values themselves.
 pub type Ranking {
@@ -52,5 +52,3 @@ pub fn correlations(columns: [List<Int>]) -> List<List<F64?>> {
 
   table
 }
-
-simd fn dot(xs: [F64], ys: [F64]) -> F64 { math.dot(xs, ys) }

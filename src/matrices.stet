@@ -1,0 +1,123 @@
+// Linear algebra on symmetric matrices whose entries are about as large as correlations.
+import math
+
+// A list of rows.
+pub type Matrix = List<List<F64>>
+
+pub fn identity(size: Size) -> Matrix {
+  List.filled_by(size, i => List.filled_by(size, j => if i == j { 1.0 } else { 0.0 }))
+}
+
+pub simd fn dot(xs: [F64], ys: [F64]) -> F64 { math.dot(xs, ys) }
+
+pub simd fn add_scaled(edit sums: [F64], factor: F64, xs: [F64]) {
+  require sums.size == xs.size
+
+  for i in 0..sums.size { sums[i] += factor * xs[i] }
+}
+
+// Returns the matrix that has the same eigenvectors, with `f` applied to each eigenvalue.
+pub fn map_eigenvalues(matrix: Matrix, f: fn(F64) -> F64) -> Matrix {
+  var form = Tridiagonal.of(matrix)
+  form.diagonalize()
+
+  var mapped = List.filled(matrix.size, List.filled(matrix.size, 0.0))
+  for at, vector in form.basis {
+    value = f(form.diagonal[at])
+    for i, edit row in mapped {
+      add_scaled(edit row[..i + 1], value * vector[i], vector[..i + 1])
+    }
+  }
+
+  // Copying one half to the other keeps rounding from making them differ.
+  for i in 0..mapped.size {
+    for j in 0..i { mapped[j][i] = mapped[i][j] }
+  }
+
+  mapped
+}
+
+// A symmetric matrix, written in an orthonormal basis that leaves entries only on the diagonal and
+// beside it. Once those beside it are gone, it holds the eigenvalues and their eigenvectors.
+type Tridiagonal { diagonal: List<F64>, beside: List<F64>, basis: Matrix }
+
+// An entry this small is lost in the rounding of a diagonal of ones.
+const negligible = 1e-17
+
+// Clears one row and column at a time, by a Householder reflection.
+fn Tridiagonal.of(matrix: Matrix) -> Tridiagonal {
+  size = matrix.size
+  var rest = copy matrix, basis = identity(size), beside = List<F64>()
+  for start in 1..size {
+    var normal = copy rest[start - 1][start..]
+    length = dot(normal, normal).sqrt().copysign(normal[0])
+    beside.push(-length)
+    if length.abs() < negligible { continue }
+
+    normal[0] += length
+    weight = 2.0 / dot(normal, normal)
+    var image = rest[start..].map(row => weight * dot(row[start..], normal))
+    add_scaled(edit image, -weight / 2.0 * dot(image, normal), normal)
+    for i, edit row in rest[start..] {
+      add_scaled(edit row[start..], -normal[i], image)
+      add_scaled(edit row[start..], -image[i], normal)
+    }
+
+    var along = List.filled(size, 0.0)
+    for i, vector in basis[start..] { add_scaled(edit along, normal[i], vector) }
+    for i, edit vector in basis[start..] { add_scaled(edit vector, -weight * normal[i], along) }
+  }
+
+  Tridiagonal { diagonal: List.filled_by(size, i => rest[i][i]), beside, basis }
+}
+
+// The QR algorithm, which settles the eigenvalues from last to first in two or three steps each.
+fn Tridiagonal.diagonalize(edit self) {
+  for last in reverse 1..@diagonal.size {
+    while not @splits_after(last - 1) {
+      var first = last - 1
+      while first > 0 and not @splits_after(first - 1) { first -= 1 }
+      @qr_step(first, last)
+    }
+  }
+}
+
+fn Tridiagonal.splits_after(self, at: Int) -> Bool {
+  @beside[at].abs() <= F64.epsilon() * (@diagonal[at].abs() + @diagonal[at + 1].abs()) + negligible
+}
+
+// One implicit step with Wilkinson's shift (Golub and Van Loan, Matrix Computations, 8.3). The
+// first rotation makes a bulge outside the three diagonals, and the others chase it off the end.
+fn Tridiagonal.qr_step(edit self, first: Int, last: Int) {
+  half_gap = (@diagonal[last - 1] - @diagonal[last]) / 2.0
+  corner = @beside[last - 1]
+  shift = @diagonal[last] - corner * corner / (half_gap + half_gap.hypot(corner).copysign(half_gap))
+
+  var lead = @diagonal[first] - shift, bulge = @beside[first]
+  for at in first..last {
+    length = lead.hypot(bulge)
+    (cos, sin) = if length == 0.0 { (1.0, 0.0) } else { (lead / length, bulge / length) }
+    if at > first { @beside[at - 1] = length }
+
+    (upper, lower, between) = (@diagonal[at], @diagonal[at + 1], @beside[at])
+    moved = sin * (sin * (lower - upper) + 2.0 * cos * between)
+    @diagonal[at] = upper + moved
+    @diagonal[at + 1] = lower - moved
+    lead = cos * sin * (lower - upper) + (cos * cos - sin * sin) * between
+    @beside[at] = lead
+    if at + 1 < last {
+      bulge = sin * @beside[at + 1]
+      @beside[at + 1] *= cos
+    }
+
+    rotate(edit @basis[at], edit @basis[at + 1], cos, sin)
+  }
+}
+
+simd fn rotate(edit xs: [F64], edit ys: [F64], cos: F64, sin: F64) {
+  require xs.size == ys.size
+
+  for i in 0..xs.size {
+    (xs[i], ys[i]) = (cos * xs[i] + sin * ys[i], cos * ys[i] - sin * xs[i])
+  }
+}
