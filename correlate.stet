@@ -3,6 +3,8 @@
 pub module
 
 import ./src/ranks
+import ./src/refusal
 
 pub type Ranking = ranks.Ranking
 pub type Unordered = ranks.Unordered
+pub type Refusal = refusal.Refusal

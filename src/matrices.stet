@@ -4,9 +4,14 @@ import math
 // A list of rows.
 pub type Matrix = List<List<F64>>
 
-pub fn identity(size: Size) -> Matrix {
-  List.filled_by(size, i => List.filled_by(size, j => if i == j { 1.0 } else { 0.0 }))
+// Returns a symmetric matrix with ones on its diagonal. `entry(i, j)` is only asked for i < j.
+pub fn unit_symmetric(size: Size, entry: fn(Int, Int) -> F64) -> Matrix {
+  List.filled_by(size, i => {
+    List.filled_by(size, j => if i == j { 1.0 } else { entry(min(i, j), max(i, j)) })
+  })
 }
+
+fn identity(size: Size) -> Matrix { unit_symmetric(size, (_, _) => 0.0) }
 
 pub simd fn dot(xs: [F64], ys: [F64]) -> F64 { math.dot(xs, ys) }
 

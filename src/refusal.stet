@@ -1,0 +1,24 @@
+// Why a request was turned down. Columns and rows count from 0.
+pub type Refusal =
+  // The targets don't have one row and one column for each column of values.
+  | wrong_shape
+  // The target for these two columns isn't a number from -1 to 1.
+  | out_of_range(Int, Int)
+  // This column's target with itself isn't 1.
+  | diagonal_not_one(Int)
+  // The two entries for this pair of columns differ, so there's no telling which was meant.
+  | not_symmetric(Int, Int)
+  // The targets among these columns can't all hold. Without any one of them, the rest could.
+  | contradictory(List<Int>)
+
+Refusal is Shown {
+  fn text(self) -> Text {
+    match self {
+      :wrong_shape => "the targets need one row and one column for each column of values"
+      :out_of_range(a, b) => "the target for columns {a} and {b} isn't a number from -1 to 1"
+      :diagonal_not_one(column) => "the target for column {column} with itself isn't 1"
+      :not_symmetric(a, b) => "columns {a} and {b} have two different targets"
+      :contradictory(columns) => "the targets among columns {columns} contradict one another"
+    }
+  }
+}

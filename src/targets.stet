@@ -1,0 +1,66 @@
+// Decides whether a table of target correlations can be used.
+import ./matrices { Matrix, dot }
+import ./refusal { Refusal }
+
+// A table that another program computed is often symmetric, with ones on its diagonal, only to
+// within rounding.
+const entry_tolerance = 1e-12
+
+// How far below zero an eigenvalue may be. Targets such as 1, or -0.5 among three columns, make one
+// exactly zero, and rounding mustn't turn that into a contradiction.
+const eigenvalue_tolerance = 1e-8
+
+// Returns the table to aim for, which is exactly symmetric.
+pub fn settle(requested: [List<F64>]) -> Matrix fails Refusal {
+  targets = well_formed(requested)
+  if not is_consistent(targets) { fail :contradictory(conflicting_columns(targets)) }
+  targets
+}
+
+// Checks each entry, and returns the table that the entries above the diagonal describe.
+fn well_formed(requested: [List<F64>]) -> Matrix fails Refusal {
+  size = requested.size
+  if requested.any(row => row.size != size) { fail :wrong_shape }
+  for i in 0..size {
+    if not is_same(requested[i][i], 1.0) { fail :diagonal_not_one(i) }
+    for j in i + 1..size {
+      if not (-1.0 <= requested[i][j] <= 1.0) { fail :out_of_range(i, j) }
+      if not is_same(requested[i][j], requested[j][i]) { fail :not_symmetric(i, j) }
+    }
+  }
+
+  matrices.unit_symmetric(size, (i, j) => requested[i][j])
+}
+
+fn is_same(a: F64, b: F64) -> Bool { (a - b).abs() <= entry_tolerance }
+
+// The correlations of real columns always form a matrix with no negative eigenvalue. That's so,
+// within the tolerance, exactly when adding it to the diagonal gives one with a Cholesky factor.
+fn is_consistent(targets: Matrix) -> Bool {
+  var factor = Matrix()
+  for i, wanted in targets {
+    var row = List<F64>()
+    for j, earlier in factor { row.push((wanted[j] - dot(row, earlier[..j])) / earlier[j]) }
+    unexplained = wanted[i] + eigenvalue_tolerance - dot(row, row)
+    if not (unexplained > 0.0) { return false }
+    row.push(unexplained.sqrt())
+    factor.push(row)
+  }
+
+  true
+}
+
+// Leaves out each column that the contradiction doesn't need.
+fn conflicting_columns(targets: Matrix) -> List<Int> {
+  var columns = List.filled_by(targets.size, column => column)
+  for suspect in reverse 0..targets.size {
+    others = columns.filter(column => column != suspect)
+    if not is_consistent(among(targets, others)) { columns = others }
+  }
+
+  columns
+}
+
+fn among(targets: Matrix, columns: [Int]) -> Matrix {
+  columns.map(i => columns.map(j => targets[i][j]))
+}
