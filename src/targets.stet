@@ -1,5 +1,6 @@
-// Decides whether a table of target correlations can be used.
+// Decides whether a table of target correlations can be used, and repairs it if the caller asks.
 import ./matrices { Matrix, dot }
+import ./nearest
 import ./refusal { Refusal }
 
 // A table that another program computed is often symmetric, with ones on its diagonal, only to
@@ -10,11 +11,34 @@ const entry_tolerance = 1e-12
 // exactly zero, and rounding mustn't turn that into a contradiction.
 const eigenvalue_tolerance = 1e-8
 
-// Returns the table to aim for, which is exactly symmetric.
-pub fn settle(requested: [List<F64>]) -> Matrix fails Refusal {
+// A repair's arithmetic disturbs even the targets that have no part in the contradiction, by less
+// than this.
+const repair_noise = 1e-9
+
+pub type OnContradiction = refuse | repair
+
+// One target that was changed. `first` and `second` are its columns, and `first` is the lower.
+pub data Repair { first: Int, second: Int, requested: F64, repaired: F64 }
+
+Repair is Shown {
+  fn text(self) -> Text {
+    "the target for columns {@first} and {@second} was changed from {@requested} to {@repaired}"
+  }
+}
+
+// Targets that agree with one another, and every change that it took to make them agree.
+pub data Settled { targets: Matrix, repairs: List<Repair> }
+
+pub fn settle(requested: [List<F64>], on_contradiction: OnContradiction) -> Settled fails Refusal {
   targets = well_formed(requested)
-  if not is_consistent(targets) { fail :contradictory(conflicting_columns(targets)) }
-  targets
+  if is_consistent(targets) { return Settled { targets, repairs: [] } }
+  match on_contradiction {
+    :refuse => fail :contradictory(conflicting_columns(targets))
+    :repair => {
+      repaired = nearest_consistent(targets)
+      Settled { repairs: changes(requested, repaired), targets: repaired }
+    }
+  }
 }
 
 // Checks each entry, and returns the table that the entries above the diagonal describe.
@@ -63,4 +87,31 @@ fn conflicting_columns(targets: Matrix) -> List<Int> {
 
 fn among(targets: Matrix, columns: [Int]) -> Matrix {
   columns.map(i => columns.map(j => targets[i][j]))
+}
+
+fn nearest_consistent(targets: Matrix) -> Matrix {
+  found = nearest.correlation_matrix(targets)
+  quiet = matrices.unit_symmetric(targets.size, (i, j) => {
+    if (found[i][j] - targets[i][j]).abs() <= repair_noise { targets[i][j] } else { found[i][j] }
+  })
+
+  // Among many columns, changes as small as noise can add up to one that's needed.
+  if is_consistent(quiet) { return quiet }
+  if not is_consistent(found) {
+    panic("the nearest correlation matrix has a negative eigenvalue")
+  }
+
+  found
+}
+
+fn changes(before: [List<F64>], after: [List<F64>]) -> List<Repair> {
+  var repairs = List<Repair>()
+  for first in 0..before.size {
+    for second in first + 1..before.size {
+      (requested, repaired) = (before[first][second], after[first][second])
+      if repaired != requested { repairs.push(Repair { first, second, requested, repaired }) }
+    }
+  }
+
+  repairs
 }

@@ -2,33 +2,35 @@ import ./plain
 
 fn three(ab: F64, ac: F64, bc: F64) -> Matrix { [[1.0, ab, ac], [ab, 1.0, bc], [ac, bc, 1.0]] }
 
+fn usable(requested: [List<F64>]) -> Matrix { settle(requested, :refuse).targets }
+
 test "a malformed table is refused, and the refusal says where" {
-  expect settle([[1.0, 0.5], [0.5]]) fails :wrong_shape
-  expect settle([[1.0, 0.5], [0.5, each(0.0, 0.999, F64.nan())]]) fails :diagonal_not_one(1)
-  expect settle([[1.0, 0.5], [each(0.0, 0.5001, F64.nan()), 1.0]]) fails :not_symmetric(0, 1)
+  expect usable([[1.0, 0.5], [0.5]]) fails :wrong_shape
+  expect usable([[1.0, 0.5], [0.5, each(0.0, 0.999, F64.nan())]]) fails :diagonal_not_one(1)
+  expect usable([[1.0, 0.5], [each(0.0, 0.5001, F64.nan()), 1.0]]) fails :not_symmetric(0, 1)
 }
 
 test "a target has to be a number from -1 to 1" {
   target = each(1.0001, -1.0001, 60.0, F64.nan(), F64.infinity())
-  expect settle(three(0.0, 0.0, target)) fails :out_of_range(1, 2)
+  expect usable(three(0.0, 0.0, target)) fails :out_of_range(1, 2)
 }
 
 test "rounding in a computed table is accepted" {
   computed: Matrix = [[0.9999999999999998, 0.3], [0.30000000000000004, 1.0000000000000002]]
-  expect settle(computed) == plain.all_pairs(2, 0.3)
+  expect usable(computed) == plain.all_pairs(2, 0.3)
 }
 
 test "targets at the very edge of what's possible are accepted" {
   size = each(2, 3, 4, 50)
   edge = -1.0 / F64(size - 1)
   for target in [1.0, edge] {
-    expect settle(plain.all_pairs(size, target)) == plain.all_pairs(size, target)
+    expect usable(plain.all_pairs(size, target)) == plain.all_pairs(size, target)
   }
 }
 
 test "targets just past the edge are refused" {
-  expect settle(plain.all_pairs(3, -0.500001)) fails :contradictory([0, 1, 2])
-  expect settle(three(1.0, 0.5, 0.501)) fails :contradictory([0, 1, 2])
+  expect usable(plain.all_pairs(3, -0.500001)) fails :contradictory([0, 1, 2])
+  expect usable(three(1.0, 0.5, 0.501)) fails :contradictory([0, 1, 2])
 }
 
 test "three targets contradict exactly when their determinant is negative" {
@@ -44,7 +46,7 @@ test "three targets contradict exactly when their determinant is negative" {
 
 test "a refusal names only the columns that are at fault" {
   targets = plain.table_of(5, (i, j) => if i != 0 and i != 2 and j != 2 { -0.8 } else { 0.1 })
-  expect settle(targets) fails :contradictory([1, 3, 4])
+  expect usable(targets) fails :contradictory([1, 3, 4])
 }
 
 test "every column that's named is needed" (size: plain.Width, entries: List<plain.Tenths>) {
@@ -55,4 +57,64 @@ test "every column that's named is needed" (size: plain.Width, entries: List<pla
   for spared in columns {
     expect is_consistent(among(targets, columns.filter(column => column != spared)))
   }
+}
+
+test "a malformed table isn't repaired" {
+  expect settle(three(0.0, 1.5, 0.0), :repair) fails :out_of_range(0, 2)
+  expect settle([[1.0, 0.5], [0.0, 1.0]], :repair) fails :not_symmetric(0, 1)
+}
+
+test "repairs match the examples in Higham's paper" {
+  small = settle(three(1.0, 0.0, 1.0), :repair)
+  expect small.repairs.map(r => (r.first, r.second, r.requested, r.repaired.round_to(4)))
+    == [(0, 1, 1.0, 0.7607), (0, 2, 0.0, 0.1573), (1, 2, 1.0, 0.7607)]
+
+  chain = settle(plain.table_of(4, (i, j) => if j == i + 1 { -1.0 } else { 0.0 }), :repair)
+  expect chain.repairs.map(r => r.repaired.round_to(4))
+    == [-0.8084, 0.1916, 0.1068, -0.6562, 0.1916, -0.8084]
+}
+
+test "a repair leaves alone the targets that have no part in the contradiction" {
+  targets = plain.table_of(5, (i, j) => {
+    if (i, j) == (0, 2) { 0.3 } else if i == 0 or i == 2 or j == 2 { 0.0 } else { -0.8 }
+  })
+
+  expect settle(targets, :repair).repairs.map(r => (r.first, r.second, r.repaired.round_to(9)))
+    == [(1, 3, -0.5), (1, 4, -0.5), (3, 4, -0.5)]
+}
+
+test "tiny changes are made and listed when together they're needed" {
+  repaired = settle(plain.all_pairs(41, -0.025 - 8e-10), :repair)
+  expect repaired.repairs.size == 41 * 40 / 2 and is_consistent(repaired.targets)
+}
+
+test "the listed repairs turn the request into targets that agree" (
+  size: plain.Width,
+  entries: List<plain.Tenths>,
+) {
+  var table = plain.targets_from(size, entries)
+  settled = settle(table, :repair)
+  expect settled.repairs.is_empty() == is_consistent(table)
+  for repair in settled.repairs {
+    expect table[repair.first][repair.second] == repair.requested
+    expect repair.repaired != repair.requested
+    table[repair.first][repair.second] = repair.repaired
+    table[repair.second][repair.first] = repair.repaired
+  }
+
+  expect usable(table) == settled.targets
+}
+
+// The consistent tables are a convex set, so the one that's nearest is the one from which no step
+// toward another brings it closer.
+test "no consistent table is nearer than the repair" (
+  size: plain.Width,
+  entries: List<plain.Tenths>,
+  rival_entries: List<plain.Tenths>,
+) {
+  requested = plain.targets_from(size, entries)
+  repaired = settle(requested, :repair).targets
+  rival = settle(plain.targets_from(size, rival_entries), :repair).targets
+  stepped = plain.table_of(size, (i, j) => 0.999 * repaired[i][j] + 0.001 * rival[i][j])
+  expect plain.distance(requested, repaired) <= plain.distance(requested, stepped) + 1e-10
 }
