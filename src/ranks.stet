@@ -33,6 +33,18 @@ pub fn Ranking.of<T: Ordered>(values: [T]) -> Ranking fails Unordered {
   Ranking { order, ranks }
 }
 
+// Returns the position of the value that each row gets: the smallest value goes to the row with the
+// lowest score, and so on up.
+internal fn Ranking.follow(self, scores: [F64]) -> List<Int> {
+  require scores.size == @order.size
+
+  var rows = List.filled_by(scores.size, row => row)
+  rows.sort_by_int(row => Int(scores[row].ordered_bits() >> 1))
+  var positions = List.filled(scores.size, 0)
+  for place, row in rows { positions[row] = @order[place] }
+  positions
+}
+
 // Returns the rank correlation of each pair of columns, given their centered ranks. A column whose
 // values all tie has none with any column.
 pub fn correlations(columns: [List<Int>]) -> List<List<F64?>> {

@@ -41,3 +41,7 @@ test "correlations match the textbook definition" (rows: List<(Few, i16)>) {
   expect plain.agree(table[0][1], plain.spearman(xs, ys)) and table[1][0] == table[0][1]
   expect plain.agree(table[0][0], plain.spearman(xs, xs))
 }
+
+test "values follow the order of their scores" {
+  expect Ranking.of(["b", "c", "a"]).follow([0.5, -2.0, -0.1]) == [1, 2, 0]
+}

@@ -1,0 +1,15 @@
+test "mixed scores have the correlations that were asked for" (seed: u32) {
+  wanted: Matrix = [[1.0, -0.6, 0.3], [-0.6, 1.0, 0.2], [0.3, 0.2, 1.0]]
+  var rng = random.new(seed)
+  independent = uncorrelated(3, each(4, 50), edit rng)
+  mixed = weights_for(wanted).map(weights => mix(independent, weights))
+  for i, column in mixed {
+    expect column.sum().abs() < 1e-9
+    for j, other in mixed { expect (dot(column, other) - wanted[i][j]).abs() < 1e-9 }
+  }
+}
+
+test "scores need a slightly stronger correlation than their ranks do" {
+  expect correlation_for(0.5).round_to(4) == 0.5176
+  expect correlation_for(0.0) == 0.0 and correlation_for(-1.0).round_to(15) == -1.0
+}
