@@ -2,10 +2,13 @@
 
 pub module
 
+import random { Rng }
+import ./src/arranging
 import ./src/ranks
 import ./src/refusal
 import ./src/targets as settling
 
+pub type Joined<Row> = arranging.Joined<Row>
 pub type Ranking = ranks.Ranking
 pub type Unordered = ranks.Unordered
 pub type Refusal = refusal.Refusal
@@ -13,6 +16,24 @@ pub type OnContradiction = settling.OnContradiction
 pub type Repair = settling.Repair
 pub type Settled = settling.Settled
 
+// Joins equally long columns into rows whose rank correlations are close to the targets. Each row
+// has one value from each column, and `targets[i][j]` is the target for columns i and j.
+pub fn join<T: Ordered + Copy>(
+  columns: [List<T>],
+  targets: [List<F64>],
+  edit rng: Rng,
+  on_contradiction: OnContradiction = :refuse,
+) -> Joined<List<T>> fails Refusal {
+  rankings = List.filled_by(columns.size, i => rank_column(columns[i], i))
+  plan = arranging.arrange(rankings, targets, edit rng, on_contradiction)
+  rows = plan.rows.map(positions => List.filled_by(columns.size, i => columns[i][positions[i]]))
+  Joined { rows, achieved: plan.achieved, targets: plan.targets, repairs: plan.repairs }
+}
+
 // Returns the nearest targets that don't contradict one another, and lists each one that changed.
 // Targets that already agree come back as they are.
 pub fn repair(targets: [List<F64>]) -> Settled fails Refusal { settling.settle(targets, :repair) }
+
+fn rank_column<T: Ordered>(values: [T], column: Int) -> Ranking fails Refusal {
+  Ranking.of(values) catch e { fail :unordered(column, e.row) }
+}

@@ -1,5 +1,9 @@
 // Why a request was turned down. Columns and rows count from 0.
 pub type Refusal =
+  // The value in this column and row is or holds a NaN, so it has no rank.
+  | unordered(Int, Int)
+  // This column isn't as long as the first, so joining them would drop or invent values.
+  | uneven(Int)
   // The targets don't have one row and one column for each column of values.
   | wrong_shape
   // The target for these two columns isn't a number from -1 to 1.
@@ -14,6 +18,8 @@ pub type Refusal =
 Refusal is Shown {
   fn text(self) -> Text {
     match self {
+      :unordered(column, row) => "column {column} has a NaN in row {row}, so it can't be ranked"
+      :uneven(column) => "column {column} doesn't have as many values as column 0"
       :wrong_shape => "the targets need one row and one column for each column of values"
       :out_of_range(a, b) => "the target for columns {a} and {b} isn't a number from -1 to 1"
       :diagonal_not_one(column) => "the target for column {column} with itself isn't 1"

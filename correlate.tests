@@ -1,0 +1,118 @@
+import ./src/plain
+
+fn joined<T: Ordered + Copy>(
+  columns: [List<T>],
+  targets: [List<F64>],
+  seed: Int = 1,
+  on_contradiction: OnContradiction = :refuse,
+) -> Joined<List<T>> {
+  var rng = random.new(seed)
+  join(columns, targets, edit rng, on_contradiction)
+}
+
+// Columns that hold each number below `row_count` once.
+fn counting(column_count: Size, row_count: Size) -> List<List<Int>> {
+  List.filled(column_count, List.filled_by(row_count, row => row))
+}
+
+fn largest_miss<Row>(result: Joined<Row>) -> F64 {
+  var largest = 0.0
+  for i, row in result.achieved {
+    for j, achieved in row {
+      largest =
+        max(largest, ((achieved else panic("a constant column")) - result.targets[i][j]).abs())
+    }
+  }
+
+  largest
+}
+
+fn expect_faithful<T: Ordered + Copy>(columns: [List<T>], result: Joined<List<T>>) {
+  expect result.rows.all(row => row.size == columns.size)
+  returned = List.filled_by(columns.size, i => result.rows.map(row => row[i]))
+  for i, column in returned {
+    expect column.sorted() == columns[i].sorted()
+    for j, other in returned {
+      expect plain.agree(result.achieved[i][j], plain.spearman(column, other))
+    }
+  }
+}
+
+type RowCount = Int where 0 <= it <= 30
+
+test "columns keep their values, and the report describes the rows" (
+  column_count: plain.Width,
+  row_count: RowCount,
+  entries: List<plain.Tenths>,
+  seed: u32,
+) {
+  var rng = random.new(seed)
+  columns = List.filled_by(column_count, _ => {
+    variety = 1 << rng.below(8)
+    List.filled_by(row_count, _ => rng.below(variety))
+  })
+
+  targets = plain.targets_from(column_count, entries)
+  result = joined(columns, targets, seed, :repair)
+  expect_faithful(columns, result)
+  expect repair(targets) == Settled { targets: result.targets, repairs: result.repairs }
+}
+
+test "text and tuples can be joined" {
+  words: List<List<Text>> = [["pear", "fig", "fig", "apple"], ["S", "M", "L", ""]]
+  expect_faithful(words, joined(words, plain.all_pairs(2, 0.5)))
+  versions: List<List<(Int, Int)>> = [[(1, 2), (1, 10), (0, 9)], [(3, 0), (2, 5), (2, 5)]]
+  expect_faithful(versions, joined(versions, plain.all_pairs(2, -0.5)))
+}
+
+test "floats keep their very bits" {
+  odd: List<F64> = [0.0, -0.0, F64.infinity(), 5e-324, -0.0, F64.min_value()]
+  rows = joined([odd, odd], plain.all_pairs(2, 0.3)).rows
+  column = each(0, 1)
+  expect rows.map(row => row[column].bits()).sorted() == odd.map(x => x.bits()).sorted()
+}
+
+test "columns move together as requested" {
+  targets: List<List<F64>> = [[1.0, -0.6, 0.3], [-0.6, 1.0, 0.0], [0.3, 0.0, 1.0]]
+  expect largest_miss(joined(counting(3, 1000), targets, each(0..5))) < 0.03
+}
+
+test "targets of 1 and -1 are met exactly" {
+  targets: List<List<F64>> = [
+    [1.0, 1.0, -1.0, 0.4],
+    [1.0, 1.0, -1.0, 0.4],
+    [-1.0, -1.0, 1.0, -0.4],
+    [0.4, 0.4, -0.4, 1.0],
+  ]
+
+  row_count = each(2, 3, 4, 5, 1000)
+  rows = joined(counting(4, row_count), targets, each(0..5)).rows
+  expect rows.all(row => row[1] == row[0] and row[2] == row_count - 1 - row[0])
+}
+
+test "contradictory targets are refused unless a repair is asked for" {
+  var rng = random.new(1)
+  targets = plain.all_pairs(3, -0.9)
+  expect join(counting(3, 10), targets, edit rng) fails :contradictory([0, 1, 2])
+  expect join(counting(3, 10), targets, edit rng, :repair).repairs.size == 3
+}
+
+test "columns that can't be joined are refused" {
+  targets = plain.all_pairs(2, 0.5)
+  expect joined<Int>([[1, 2], [1, 2, 3]], targets) fails :uneven(1)
+  expect joined<F64>([[1.0, 2.0], [F64.nan(), 2.0]], targets) fails :unordered(1, 0)
+  expect joined(counting(each(0, 1, 3), 5), targets) fails :wrong_shape
+}
+
+test "the random numbers decide the rows" {
+  (columns, targets) = (counting(2, 50), plain.all_pairs(2, 0.5))
+  expect joined(columns, targets, 7) == joined(columns, targets, 7)
+  expect joined(columns, targets, 7).rows.sorted() != joined(columns, targets, 8).rows.sorted()
+}
+
+test "sorted input doesn't come back sorted" {
+  rows = joined(counting(2, 1000), plain.all_pairs(2, 0.9)).rows
+  column = each(0, 1)
+  drift = plain.spearman(rows.map(row => row[column]), List.filled_by(1000, row => row))
+  expect drift is some(correlation) and correlation.abs() < 0.1
+}
