@@ -1,5 +1,7 @@
 import ./src/plain
 
+const mixed_targets: List<List<F64>> = [[1.0, -0.6, 0.3], [-0.6, 1.0, 0.0], [0.3, 0.0, 1.0]]
+
 fn joined<T: Ordered + Copy>(
   columns: [List<T>],
   targets: [List<F64>],
@@ -73,8 +75,43 @@ test "floats keep their very bits" {
 }
 
 test "columns move together as requested" {
-  targets: List<List<F64>> = [[1.0, -0.6, 0.3], [-0.6, 1.0, 0.0], [0.3, 0.0, 1.0]]
-  expect largest_miss(joined(counting(3, 1000), targets, each(0..5))) < 0.03
+  expect largest_miss(joined(counting(3, 100), mixed_targets, each(0..20))) < 0.01
+  expect largest_miss(joined(counting(3, 1000), mixed_targets, each(0..20))) < 0.001
+}
+
+test "columns with many ties meet their targets too" {
+  variety = each(2, 5)
+  columns = counting(3, 2000).map(column => column.map(value => value % variety))
+  expect largest_miss(joined(columns, mixed_targets, each(0..5))) < 0.01
+}
+
+// With passes that overshot, some of these seeds missed by 0.3.
+test "columns with a rare value meet their targets" {
+  columns = counting(3, 1000).map(column => column.map(value => Int(value % 20 == 0)))
+  expect largest_miss(joined(columns, plain.all_pairs(3, 0.5), each(0..50))) < 0.02
+}
+
+test "any targets, once repaired, are nearly met" (
+  column_count: plain.Width,
+  entries: List<plain.Tenths>,
+  seed: u32,
+) {
+  targets = plain.targets_from(column_count, entries)
+  expect largest_miss(joined(counting(column_count, 1000), targets, seed, :repair)) < 0.03
+}
+
+test "a target that ties put out of reach gets the closest that there is" {
+  rare = List.filled_by(200, row => Int(row >= 190))
+  prices = List.filled_by(200, row => row)
+  result = joined([rare, prices], plain.all_pairs(2, 0.9))
+  expect plain.agree(result.achieved[0][1], plain.spearman(rare, prices))
+}
+
+test "a constant column has no correlation, and doesn't disturb the others" {
+  columns = counting(2, 1000) + [List.filled(1000, 7)]
+  achieved = joined(columns, mixed_targets).achieved
+  expect achieved[2].all(correlation => correlation is none)
+  expect achieved[0][1] is some(correlation) and correlation.is_near(-0.6, 0.001)
 }
 
 test "targets of 1 and -1 are met exactly" {

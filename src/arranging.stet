@@ -1,10 +1,19 @@
 // Chooses which value of each column goes in each row.
 import random { Rng }
-import ./matrices { Matrix }
+import ./matrices { Matrix, dot }
 import ./ranks { Ranking }
 import ./refusal { Refusal }
 import ./scores
 import ./targets as settling { OnContradiction, Repair }
+
+// The search ends once every correlation is this close, which is half a unit in the third decimal
+// place, or after this many passes in all, or this many in a row that came no closer.
+const close_enough = 0.0005
+const max_passes = 30
+const max_idle_passes = 8
+
+// What's left of the step between passes each time that it overshoots.
+const damping = 0.7
 
 pub data Joined<Row> {
   // In random order, so the first few are a fair sample of the whole.
@@ -30,11 +39,7 @@ pub fn arrange(
   settled = settling.settle(targets, on_contradiction)
 
   independent = scores.uncorrelated(columns.size, row_count, edit rng)
-  aims = matrices.unit_symmetric(columns.size, (i, j) => {
-    scores.correlation_for(settled.targets[i][j])
-  })
-
-  best = attempt(columns, independent, aims)
+  best = closest_attempt(columns, independent, settled.targets)
   Joined {
     rows: List.filled_by(row_count, row => best.positions.map(column => column[row])),
     achieved: best.achieved,
@@ -45,6 +50,46 @@ pub fn arrange(
 
 // One arrangement, as a list of positions for each column.
 type Attempt { positions: List<List<Int>>, achieved: List<List<F64?>> }
+
+// A single pass misses by chance, and falls well short where many values tie. So each further pass
+// moves its aim by what the last one missed, and the one with the least squared error is kept.
+fn closest_attempt(columns: [Ranking], independent: [List<F64>], targets: Matrix) -> Attempt {
+  size = columns.size
+  var aims = matrices.unit_symmetric(size, (i, j) => scores.correlation_for(targets[i][j]))
+  var best = attempt(columns, independent, aims)
+  var misses = best.misses(targets), least_error = squared_error(misses)
+  var idle_passes = 0, step = 1.0
+  for _ in 1..max_passes {
+    is_close = misses.all(row => row.all(miss => miss.abs() <= close_enough))
+    if is_close or idle_passes == max_idle_passes { break }
+
+    // No scores can be more than perfectly correlated.
+    aims =
+      matrices.unit_symmetric(size, (i, j) => (aims[i][j] + step * misses[i][j]).clamp(-1.0, 1.0))
+    next = attempt(columns, independent, aims)
+    previous = replace(edit misses, next.misses(targets))
+
+    // Misses that turn around mean that the step overshot, as it does when a value is rare.
+    if dot(previous.flatten(), misses.flatten()) < 0.0 { step *= damping }
+    error = squared_error(misses)
+    if error < least_error {
+      (best, least_error, idle_passes) = (next, error, 0)
+    } else {
+      idle_passes += 1
+    }
+  }
+
+  best
+}
+
+// How far each correlation is below its target. Where there's none, no arrangement would do better.
+fn Attempt.misses(self, targets: Matrix) -> Matrix {
+  List.filled_by(targets.size, i => List.filled_by(targets.size, j => {
+    if @achieved[i][j] is some(achieved) { targets[i][j] - achieved } else { 0.0 }
+  }))
+}
+
+fn squared_error(misses: Matrix) -> F64 { misses.sum(row => dot(row, row)) }
 
 // One pass of the Iman-Conover method, with scores whose correlations are `aims`.
 fn attempt(columns: [Ranking], independent: [List<F64>], aims: Matrix) -> Attempt {
