@@ -25,9 +25,33 @@ pub fn join<T: Ordered + Copy>(
   on_contradiction: OnContradiction = :refuse,
 ) -> Joined<List<T>> fails Refusal {
   rankings = List.filled_by(columns.size, i => rank_column(columns[i], i))
-  plan = arranging.arrange(rankings, targets, edit rng, on_contradiction)
+  plan = arrange(rankings, targets, edit rng, on_contradiction)
   rows = plan.rows.map(positions => List.filled_by(columns.size, i => columns[i][positions[i]]))
   Joined { rows, achieved: plan.achieved, targets: plan.targets, repairs: plan.repairs }
+}
+
+// Joins two columns, which may have different types, into pairs.
+pub fn join_pair<A: Ordered + Copy, B: Ordered + Copy>(
+  first: [A],
+  second: [B],
+  target: F64,
+  edit rng: Rng,
+) -> Joined<(A, B)> fails Refusal {
+  rankings = [rank_column(first, 0), rank_column(second, 1)]
+  plan = arrange(rankings, [[1.0, target], [target, 1.0]], edit rng)
+  rows = plan.rows.map(positions => (first[positions[0]], second[positions[1]]))
+  Joined { rows, achieved: plan.achieved, targets: plan.targets, repairs: plan.repairs }
+}
+
+// Joins any number of columns of any types, each given as `Ranking.of(values)`. Each row holds
+// positions in place of values: `row[i]` says which value of column i belongs in it.
+pub fn arrange(
+  columns: [Ranking],
+  targets: [List<F64>],
+  edit rng: Rng,
+  on_contradiction: OnContradiction = :refuse,
+) -> Joined<List<Int>> fails Refusal {
+  arranging.arrange(columns, targets, edit rng, on_contradiction)
 }
 
 // Returns the nearest targets that don't contradict one another, and lists each one that changed.

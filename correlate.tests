@@ -153,3 +153,48 @@ test "sorted input doesn't come back sorted" {
   drift = plain.spearman(rows.map(row => row[column]), List.filled_by(1000, row => row))
   expect drift is some(correlation) and correlation.abs() < 0.1
 }
+
+test "a pair of columns can have different types" (
+  pairs: List<(Text, plain.Tenths)>,
+  tenths: plain.Tenths,
+  seed: u32,
+) {
+  (names, numbers) = (pairs.map(pair => pair.0), pairs.map(pair => pair.1))
+  var rng = random.new(seed)
+  result = join_pair(names, numbers, F64(tenths) / 10.0, edit rng)
+  (new_names, new_numbers) = (result.rows.map(row => row.0), result.rows.map(row => row.1))
+  expect new_names.sorted() == names.sorted() and new_numbers.sorted() == numbers.sorted()
+  expect plain.agree(result.achieved[0][1], plain.spearman(new_names, new_numbers))
+  expect result.repairs.is_empty()
+}
+
+test "a pair is refused for the same reasons as a table" {
+  var rng = random.new(1)
+  expect join_pair([1, 2], ["a"], 0.5, edit rng) fails :uneven(1)
+  expect join_pair([1, 2], [1.0, F64.nan()], 0.5, edit rng) fails :unordered(1, 1)
+  expect join_pair([1, 2], [3, 4], each(1.5, F64.nan()), edit rng) fails :out_of_range(0, 1)
+}
+
+data Version { major: Int, minor: Int }
+Version is Ordered
+
+test "any number of columns can have different types" {
+  prices = List.filled_by(300, i => F64(i * 7 % 300) / 4.0)
+  versions = List.filled_by(300, i => Version { major: i % 3, minor: i % 7 })
+  is_windy = List.filled_by(300, i => i % 3 == 0)
+  columns = [Ranking.of(prices), Ranking.of(versions), Ranking.of(is_windy)]
+  var rng = random.new(1)
+  expect arrange(columns, plain.all_pairs(3, -0.9), edit rng) fails :contradictory([0, 1, 2])
+
+  plan = arrange(columns, mixed_targets, edit rng)
+  for i in 0..3 {
+    expect plan.rows.map(row => row[i]).sorted() == List.filled_by(300, at => at)
+  }
+
+  new_prices = plan.rows.map(row => prices[row[0]])
+  new_versions = plan.rows.map(row => versions[row[1]])
+  new_is_windy = plan.rows.map(row => is_windy[row[2]])
+  expect plain.agree(plan.achieved[0][1], plain.spearman(new_prices, new_versions))
+  expect plain.agree(plan.achieved[0][2], plain.spearman(new_prices, new_is_windy))
+  expect largest_miss(plan) < 0.01
+}
