@@ -6,6 +6,7 @@ import random { Rng }
 import ./src/arranging
 import ./src/ranks
 import ./src/refusal
+import ./src/reordering { column_of, is_reordering, keeps_values }
 import ./src/targets as settling
 
 pub type Joined<Row> = arranging.Joined<Row>
@@ -24,9 +25,21 @@ pub fn join<T: Ordered + Copy>(
   edit rng: Rng,
   on_contradiction: OnContradiction = :refuse,
 ) -> Joined<List<T>> fails Refusal {
+  claim if succeeds {
+    every row in result.rows { row.size == columns.size }
+  }
+
+  claim if succeeds {
+    every i, column in columns { is_permutation(column_of(result.rows, i), column) }
+  }
+
   rankings = List.filled_by(columns.size, i => rank_column(columns[i], i))
   plan = arrange(rankings, targets, edit rng, on_contradiction)
   rows = plan.rows.map(positions => List.filled_by(columns.size, i => columns[i][positions[i]]))
+  prove every i, column in columns { is_permutation(column_of(rows, i), column) } by {
+    keeps_values(column_of(rows, i), column, column_of(plan.rows, i))
+  }
+
   Joined { rows, achieved: plan.achieved, targets: plan.targets, repairs: plan.repairs }
 }
 
@@ -37,9 +50,14 @@ pub fn join_pair<A: Ordered + Copy, B: Ordered + Copy>(
   target: F64,
   edit rng: Rng,
 ) -> Joined<(A, B)> fails Refusal {
+  claim if succeeds { is_permutation(result.rows.map(row => row.0), first) }
+  claim if succeeds { is_permutation(result.rows.map(row => row.1), second) }
+
   rankings = [rank_column(first, 0), rank_column(second, 1)]
   plan = arrange(rankings, [[1.0, target], [target, 1.0]], edit rng)
   rows = plan.rows.map(positions => (first[positions[0]], second[positions[1]]))
+  proof keeps_values(rows.map(row => row.0), first, column_of(plan.rows, 0))
+  proof keeps_values(rows.map(row => row.1), second, column_of(plan.rows, 1))
   Joined { rows, achieved: plan.achieved, targets: plan.targets, repairs: plan.repairs }
 }
 
@@ -51,6 +69,14 @@ pub fn arrange(
   edit rng: Rng,
   on_contradiction: OnContradiction = :refuse,
 ) -> Joined<List<Int>> fails Refusal {
+  claim if succeeds {
+    every row in result.rows { row.size == columns.size }
+  }
+
+  claim if succeeds {
+    every i, column in columns { is_reordering(column_of(result.rows, i), column.size()) }
+  }
+
   arranging.arrange(columns, targets, edit rng, on_contradiction)
 }
 
@@ -59,5 +85,7 @@ pub fn arrange(
 pub fn repair(targets: [List<F64>]) -> Settled fails Refusal { settling.settle(targets, :repair) }
 
 fn rank_column<T: Ordered>(values: [T], column: Int) -> Ranking fails Refusal {
+  claim if succeeds { result.size() == values.size }
+
   Ranking.of(values) catch e { fail :unordered(column, e.row) }
 }

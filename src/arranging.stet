@@ -3,6 +3,7 @@ import random { Rng }
 import ./matrices { Matrix, dot }
 import ./ranks { Ranking }
 import ./refusal { Refusal }
+import ./reordering { column_of, is_reordering }
 import ./scores
 import ./targets as settling { OnContradiction, Repair }
 
@@ -33,8 +34,16 @@ pub fn arrange(
   edit rng: Rng,
   on_contradiction: OnContradiction,
 ) -> Joined<List<Int>> fails Refusal {
-  row_count = if columns.is_empty() { 0 } else { columns[0].order.size }
-  if columns.find_where(column => column.order.size != row_count) is some(at) { fail :uneven(at) }
+  claim if succeeds {
+    every row in result.rows { row.size == columns.size }
+  }
+
+  claim if succeeds {
+    every i, column in columns { is_reordering(column_of(result.rows, i), column.size()) }
+  }
+
+  row_count = if columns.is_empty() { 0 } else { columns[0].size() }
+  if columns.find_where(column => column.size() != row_count) is some(at) { fail :uneven(at) }
   if targets.size != columns.size { fail :wrong_shape }
   settled = settling.settle(targets, on_contradiction)
 
@@ -51,15 +60,24 @@ pub fn arrange(
 // One arrangement, as a list of positions for each column.
 type Attempt { positions: List<List<Int>>, achieved: List<List<F64?>> }
 
+spec fn Attempt.rearranges(self, columns: [Ranking]) -> Bool {
+  @positions.size == columns.size
+    and every i, column in columns { is_reordering(@positions[i], column.size()) }
+}
+
 // A single pass misses by chance, and falls well short where many values tie. So each further pass
 // moves its aim by what the last one missed, and the one with the least squared error is kept.
 fn closest_attempt(columns: [Ranking], independent: [List<F64>], targets: Matrix) -> Attempt {
+  claim result.rearranges(columns)
+
   size = columns.size
   var aims = matrices.unit_symmetric(size, (i, j) => scores.correlation_for(targets[i][j]))
   var best = attempt(columns, independent, aims)
   var misses = best.misses(targets), least_error = squared_error(misses)
   var idle_passes = 0, step = 1.0
   for _ in 1..max_passes {
+    invariant best.rearranges(columns)
+
     is_close = misses.all(row => row.all(miss => miss.abs() <= close_enough))
     if is_close or idle_passes == max_idle_passes { break }
 
@@ -93,9 +111,11 @@ fn squared_error(misses: Matrix) -> F64 { misses.sum(row => dot(row, row)) }
 
 // One pass of the Iman-Conover method, with scores whose correlations are `aims`.
 fn attempt(columns: [Ranking], independent: [List<F64>], aims: Matrix) -> Attempt {
+  claim result.rearranges(columns)
+
   weights = scores.weights_for(aims)
   positions =
-    List.filled_by(columns.size, i => { columns[i].follow(scores.mix(independent, weights[i])) })
+    List.filled_by(columns.size, i => columns[i].follow(scores.mix(independent, weights[i])))
 
   moved = List.filled_by(columns.size, i => positions[i].map(at => columns[i].ranks[at]))
   Attempt { positions, achieved: ranks.correlations(moved) }

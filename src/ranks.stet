@@ -1,5 +1,6 @@
 // Ranks of ordered values, and the correlation between two columns' ranks.
 import ./matrices { dot }
+import ./reordering { is_reordering }
 
 // The order of a column's values, without the values themselves.
 pub type Ranking {
@@ -10,6 +11,7 @@ pub type Ranking {
   // ranks. It gives the same correlations, and is always a whole number.
   internal readonly ranks: List<Int>,
 }
+  claim is_reordering(@order, @ranks.size)
 
 // A value that is or holds a NaN is neither below, above nor tied with the others.
 pub data Unordered { row: Int }
@@ -19,6 +21,8 @@ Unordered is Shown {
 }
 
 pub fn Ranking.of<T: Ordered>(values: [T]) -> Ranking fails Unordered {
+  claim if succeeds { result.size() == values.size }
+
   if values.find_where(value => value != value) is some(row) { fail Unordered { row } }
 
   order = values.sorted_indexes((a, b) => a < b)
@@ -33,15 +37,26 @@ pub fn Ranking.of<T: Ordered>(values: [T]) -> Ranking fails Unordered {
   Ranking { order, ranks }
 }
 
+pub fn Ranking.size(self) -> Size { @order.size }
+
 // Returns the position of the value that each row gets: the smallest value goes to the row with the
 // lowest score, and so on up.
 internal fn Ranking.follow(self, scores: [F64]) -> List<Int> {
-  require scores.size == @order.size
+  require scores.size == @size()
+  claim is_reordering(result, @size())
 
   var rows = List.filled_by(scores.size, row => row)
+  spec unsorted = rows
   rows.sort_by_int(row => Int(scores[row].ordered_bits() >> 1))
+  proof permutation_distinct(rows, unsorted, row => row)
+  proof pigeonhole_in_range(rows, row => row, 0, scores.size)
   var positions = List.filled(scores.size, 0)
-  for place, row in rows { positions[row] = @order[place] }
+  for place, row in rows {
+    invariant every done in 0..place { positions[rows[done]] == @order[done] }
+
+    positions[row] = @order[place]
+  }
+
   positions
 }
 
