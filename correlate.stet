@@ -3,8 +3,8 @@
 pub module
 
 import random { Rng }
-import ./src/arranging
-import ./src/ranks
+import ./src/arranging { arranged_ranks }
+import ./src/ranks { centered_ranks, correlations, ranks_move_with_values }
 import ./src/refusal
 import ./src/reordering { column_of, is_reordering, keeps_values }
 import ./src/targets as settling
@@ -33,6 +33,13 @@ pub fn join<T: Ordered + Copy>(
     every i, column in columns { is_permutation(column_of(result.rows, i), column) }
   }
 
+  claim if succeeds {
+    identical(
+      result.achieved,
+      correlations(range_list(0, columns.size).map(i => centered_ranks(column_of(result.rows, i)))),
+    )
+  }
+
   rankings = List.filled_by(columns.size, i => rank_column(columns[i], i))
   plan = arrange(rankings, targets, edit rng, on_contradiction)
   rows = plan.rows.map(positions => List.filled_by(columns.size, i => columns[i][positions[i]]))
@@ -40,6 +47,14 @@ pub fn join<T: Ordered + Copy>(
     keeps_values(column_of(rows, i), column, column_of(plan.rows, i))
   }
 
+  prove every i, column in columns {
+    centered_ranks(column_of(rows, i)) == rankings[i].ranks_at(column_of(plan.rows, i))
+  } by {
+    ranks_move_with_values(column_of(rows, i), column, rankings[i], column_of(plan.rows, i))
+  }
+
+  prove range_list(0, columns.size).map(i => centered_ranks(column_of(rows, i)))
+    == arranged_ranks(rankings, plan.rows)
   Joined { rows, achieved: plan.achieved, targets: plan.targets, repairs: plan.repairs }
 }
 
@@ -52,12 +67,22 @@ pub fn join_pair<A: Ordered + Copy, B: Ordered + Copy>(
 ) -> Joined<(A, B)> fails Refusal {
   claim if succeeds { is_permutation(result.rows.map(row => row.0), first) }
   claim if succeeds { is_permutation(result.rows.map(row => row.1), second) }
+  claim if succeeds {
+    identical(result.achieved, correlations([
+      centered_ranks(result.rows.map(row => row.0)),
+      centered_ranks(result.rows.map(row => row.1)),
+    ]))
+  }
 
   rankings = [rank_column(first, 0), rank_column(second, 1)]
   plan = arrange(rankings, [[1.0, target], [target, 1.0]], edit rng)
   rows = plan.rows.map(positions => (first[positions[0]], second[positions[1]]))
   proof keeps_values(rows.map(row => row.0), first, column_of(plan.rows, 0))
   proof keeps_values(rows.map(row => row.1), second, column_of(plan.rows, 1))
+  proof ranks_move_with_values(rows.map(row => row.0), first, rankings[0], column_of(plan.rows, 0))
+  proof ranks_move_with_values(rows.map(row => row.1), second, rankings[1], column_of(plan.rows, 1))
+  prove arranged_ranks(rankings, plan.rows)
+    == [centered_ranks(rows.map(row => row.0)), centered_ranks(rows.map(row => row.1))]
   Joined { rows, achieved: plan.achieved, targets: plan.targets, repairs: plan.repairs }
 }
 
@@ -77,6 +102,10 @@ pub fn arrange(
     every i, column in columns { is_reordering(column_of(result.rows, i), column.size()) }
   }
 
+  claim if succeeds {
+    identical(result.achieved, correlations(arranged_ranks(columns, result.rows)))
+  }
+
   arranging.arrange(columns, targets, edit rng, on_contradiction)
 }
 
@@ -85,7 +114,9 @@ pub fn arrange(
 pub fn repair(targets: [List<F64>]) -> Settled fails Refusal { settling.settle(targets, :repair) }
 
 fn rank_column<T: Ordered>(values: [T], column: Int) -> Ranking fails Refusal {
-  claim if succeeds { result.size() == values.size }
+  claim if succeeds {
+    result.size() == values.size and result.ranks == centered_ranks(values)
+  }
 
   Ranking.of(values) catch e { fail :unordered(column, e.row) }
 }

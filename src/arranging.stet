@@ -42,6 +42,10 @@ pub fn arrange(
     every i, column in columns { is_reordering(column_of(result.rows, i), column.size()) }
   }
 
+  claim if succeeds {
+    identical(result.achieved, ranks.correlations(arranged_ranks(columns, result.rows)))
+  }
+
   row_count = if columns.is_empty() { 0 } else { columns[0].size() }
   if columns.find_where(column => column.size() != row_count) is some(at) { fail :uneven(at) }
   if targets.size != columns.size { fail :wrong_shape }
@@ -49,26 +53,36 @@ pub fn arrange(
 
   independent = scores.uncorrelated(columns.size, row_count, edit rng)
   best = closest_attempt(columns, independent, settled.targets)
-  Joined {
-    rows: List.filled_by(row_count, row => best.positions.map(column => column[row])),
-    achieved: best.achieved,
-    targets: settled.targets,
-    repairs: settled.repairs,
-  }
+  rows = List.filled_by(row_count, row => best.positions.map(column => column[row]))
+  prove every i in 0..columns.size { column_of(rows, i) == best.positions[i] }
+  prove arranged_ranks(columns, rows)
+    == range_list(0, columns.size).map(i => columns[i].ranks_at(best.positions[i]))
+  Joined { rows, achieved: best.achieved, targets: settled.targets, repairs: settled.repairs }
+}
+
+// Each column's ranks, in the order that these rows of positions put them.
+pub spec fn arranged_ranks(columns: [Ranking], rows: [List<Int>]) -> List<List<Int>> {
+  require every row in rows { row.size == columns.size }
+
+  range_list(0, columns.size).map(i => columns[i].ranks_at(column_of(rows, i)))
 }
 
 // One arrangement, as a list of positions for each column.
 type Attempt { positions: List<List<Int>>, achieved: List<List<F64?>> }
 
-spec fn Attempt.rearranges(self, columns: [Ranking]) -> Bool {
+spec fn Attempt.is_faithful_to(self, columns: [Ranking]) -> Bool {
   @positions.size == columns.size
-    and every i, column in columns { is_reordering(@positions[i], column.size()) }
+    and (every i, column in columns { is_reordering(@positions[i], column.size()) })
+    and identical(
+      @achieved,
+      ranks.correlations(range_list(0, columns.size).map(i => columns[i].ranks_at(@positions[i]))),
+    )
 }
 
 // A single pass misses by chance, and falls well short where many values tie. So each further pass
 // moves its aim by what the last one missed, and the one with the least squared error is kept.
 fn closest_attempt(columns: [Ranking], independent: [List<F64>], targets: Matrix) -> Attempt {
-  claim result.rearranges(columns)
+  claim result.is_faithful_to(columns)
 
   size = columns.size
   var aims = matrices.unit_symmetric(size, (i, j) => scores.correlation_for(targets[i][j]))
@@ -76,7 +90,7 @@ fn closest_attempt(columns: [Ranking], independent: [List<F64>], targets: Matrix
   var misses = best.misses(targets), least_error = squared_error(misses)
   var idle_passes = 0, step = 1.0
   for _ in 1..max_passes {
-    invariant best.rearranges(columns)
+    invariant best.is_faithful_to(columns)
 
     is_close = misses.all(row => row.all(miss => miss.abs() <= close_enough))
     if is_close or idle_passes == max_idle_passes { break }
@@ -111,12 +125,13 @@ fn squared_error(misses: Matrix) -> F64 { misses.sum(row => dot(row, row)) }
 
 // One pass of the Iman-Conover method, with scores whose correlations are `aims`.
 fn attempt(columns: [Ranking], independent: [List<F64>], aims: Matrix) -> Attempt {
-  claim result.rearranges(columns)
+  claim result.is_faithful_to(columns)
 
   weights = scores.weights_for(aims)
   positions =
     List.filled_by(columns.size, i => columns[i].follow(scores.mix(independent, weights[i])))
 
   moved = List.filled_by(columns.size, i => positions[i].map(at => columns[i].ranks[at]))
+  prove moved == range_list(0, columns.size).map(i => columns[i].ranks_at(positions[i]))
   Attempt { positions, achieved: ranks.correlations(moved) }
 }

@@ -1,6 +1,6 @@
 // Ranks of ordered values, and the correlation between two columns' ranks.
 import ./matrices { dot }
-import ./reordering { is_reordering }
+import ./reordering { is_reordering, keeps_values }
 
 // The order of a column's values, without the values themselves.
 pub type Ranking {
@@ -9,7 +9,7 @@ pub type Ranking {
   // Each value's centered rank: how many values are below it, less how many are above it. That's
   // twice the distance from its usual rank to the middle one, where ties share the mean of their
   // ranks. It gives the same correlations, and is always a whole number.
-  internal readonly ranks: List<Int>,
+  pub readonly ranks: List<Int>,
 }
   claim is_reordering(@order, @ranks.size)
 
@@ -20,17 +20,61 @@ Unordered is Shown {
   fn text(self) -> Text { "the value in row {@row} has a NaN, so it can't be ranked" }
 }
 
+spec fn centered_rank<T: Exact + Ordered>(values: [T], value: T) -> Int {
+  values.count(other => other < value) - values.count(other => value < other)
+}
+
+pub spec fn centered_ranks<T: Exact + Ordered>(values: [T]) -> List<Int> {
+  values.map(value => centered_rank(values, value))
+}
+
+// The ranks that a column has once its values are taken from these positions.
+pub spec fn Ranking.ranks_at(self, positions: [Int]) -> List<Int> {
+  positions.map(at => @ranks.get(at) else 0)
+}
+
 pub fn Ranking.of<T: Ordered>(values: [T]) -> Ranking fails Unordered {
+  claim fails == values.any(value => value != value)
   claim if succeeds { result.size() == values.size }
+  claim if succeeds { result.ranks == centered_ranks(values) }
 
   if values.find_where(value => value != value) is some(row) { fail Unordered { row } }
 
   order = values.sorted_indexes((a, b) => a < b)
   var ranks = List.filled(values.size, 0), start = 0
+  spec sorted = order.map(at => values[at])
+  proof keeps_values(sorted, values, order)
+  prove every j in 0..order.size {
+    every i in 0..j { not (sorted[j] < sorted[i]) }
+  }
+
   while start < order.size {
+    invariant 0 <= start <= order.size and ranks.size == values.size
+    invariant start == 0 or start == order.size or sorted[start - 1] < sorted[start]
+    invariant every done in 0..start { ranks[order[done]] == centered_rank(values, sorted[done]) }
+
     var end = start + 1
-    while end < order.size and values[order[end]] == values[order[start]] { end += 1 }
-    for place in start..end { ranks[order[place]] = start - (order.size - end) }
+    while end < order.size and values[order[end]] == values[order[start]] {
+      invariant start < end <= order.size
+      invariant every tied in start..end { sorted[tied] == sorted[start] }
+
+      end += 1
+    }
+
+    prove every tied in start..end {
+      centered_rank(values, sorted[tied]) == start - (order.size - end)
+    } by {
+      rank_of_run(sorted, start, end, sorted[tied])
+      rank_ignores_order(sorted, values, sorted[tied])
+    }
+
+    for place in start..end {
+      invariant ranks.size == values.size
+      invariant every done in 0..place { ranks[order[done]] == centered_rank(values, sorted[done]) }
+
+      ranks[order[place]] = start - (order.size - end)
+    }
+
     start = end
   }
 
@@ -78,4 +122,41 @@ pub fn correlations(columns: [List<Int>]) -> List<List<F64?>> {
   }
 
   table
+}
+
+proof fn rank_of_run<T: Exact + Ordered>(sorted: [T], start: Int, end: Int, value: T) {
+  require 0 <= start <= end <= sorted.size
+  require every at, other in sorted {
+    (other < value) == (at < start) and (value < other) == (at >= end)
+  }
+
+  claim centered_rank(sorted, value) == start - (sorted.size - end)
+
+  prove sorted[..start].count(other => other < value) == start
+  prove sorted[start..].count(other => other < value) == 0
+  prove sorted[..end].count(other => value < other) == 0
+  prove sorted[end..].count(other => value < other) == sorted.size - end
+}
+
+proof fn rank_ignores_order<T: Exact + Ordered>(a: [T], b: [T], value: T) {
+  require is_permutation(a, b)
+  claim centered_rank(a, value) == centered_rank(b, value)
+}
+
+// A value's rank goes with it when its column is rearranged.
+pub proof fn ranks_move_with_values<T: Exact + Ordered>(
+  picked: [T],
+  values: [T],
+  ranking: Ranking,
+  positions: [Int],
+) {
+  require is_reordering(positions, values.size), picked.size == values.size
+  require every at in 0..picked.size { identical(picked[at], values[positions[at]]) }
+  require ranking.ranks == centered_ranks(values)
+  claim centered_ranks(picked) == ranking.ranks_at(positions)
+
+  keeps_values(picked, values, positions)
+  prove every value in picked { centered_rank(picked, value) == centered_rank(values, value) } by {
+    rank_ignores_order(picked, values, value)
+  }
 }
