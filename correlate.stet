@@ -7,7 +7,7 @@ import ./src/arranging { arranged_ranks }
 import ./src/ranks { centered_ranks, correlations, ranks_move_with_values }
 import ./src/refusal
 import ./src/reordering { column_of, is_reordering, keeps_values }
-import ./src/targets as settling
+import ./src/targets as settling { is_consistent, lists_changes }
 
 pub type Joined<Row> = arranging.Joined<Row>
 pub type Ranking = ranks.Ranking
@@ -39,6 +39,10 @@ pub fn join<T: Ordered + Copy>(
       correlations(range_list(0, columns.size).map(i => centered_ranks(column_of(result.rows, i)))),
     )
   }
+
+  claim if succeeds { is_consistent(result.targets) }
+  claim if succeeds { lists_changes(result.repairs, targets, result.targets) }
+  claim if succeeds and on_contradiction is :refuse { result.repairs.is_empty() }
 
   rankings = List.filled_by(columns.size, i => rank_column(columns[i], i))
   plan = arrange(rankings, targets, edit rng, on_contradiction)
@@ -106,12 +110,21 @@ pub fn arrange(
     identical(result.achieved, correlations(arranged_ranks(columns, result.rows)))
   }
 
+  claim if succeeds { is_consistent(result.targets) }
+  claim if succeeds { lists_changes(result.repairs, targets, result.targets) }
+  claim if succeeds and on_contradiction is :refuse { result.repairs.is_empty() }
+
   arranging.arrange(columns, targets, edit rng, on_contradiction)
 }
 
 // Returns the nearest targets that don't contradict one another, and lists each one that changed.
 // Targets that already agree come back as they are.
-pub fn repair(targets: [List<F64>]) -> Settled fails Refusal { settling.settle(targets, :repair) }
+pub fn repair(targets: [List<F64>]) -> Settled fails Refusal {
+  claim if succeeds { is_consistent(result.targets) }
+  claim if succeeds { lists_changes(result.repairs, targets, result.targets) }
+
+  settling.settle(targets, :repair)
+}
 
 fn rank_column<T: Ordered>(values: [T], column: Int) -> Ranking fails Refusal {
   claim if succeeds {

@@ -4,6 +4,10 @@ import math
 // A list of rows.
 pub type Matrix = List<List<F64>>
 
+pub spec fn is_square(rows: [List<F64>], size: Int) -> Bool {
+  rows.size == size and every row in rows { row.size == size }
+}
+
 // Returns a symmetric matrix with ones on its diagonal. `entry(i, j)` is only asked for i < j.
 pub fn unit_symmetric(size: Size, entry: fn(Int, Int) -> F64) -> Matrix {
   List.filled_by(size, i => {

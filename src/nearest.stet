@@ -11,6 +11,8 @@ const max_steps = 10_000
 // diagonal was first shifted by just enough to end up as ones. Moving each shift by its error is
 // Higham's method of alternating projections (2002). This adds Nesterov's momentum to it.
 pub fn correlation_matrix(targets: Matrix) -> Matrix {
+  claim matrices.is_square(result, targets.size)
+
   size = targets.size
   var shifted = copy targets, nearest = without_negative_eigenvalues(shifted)
   var velocity = List.filled(size, 0.0), run = 0.0

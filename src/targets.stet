@@ -1,5 +1,5 @@
 // Decides whether a table of target correlations can be used, and repairs it if the caller asks.
-import ./matrices { Matrix, dot }
+import ./matrices { Matrix, dot, is_square }
 import ./nearest
 import ./refusal { Refusal }
 
@@ -30,6 +30,10 @@ Repair is Shown {
 pub data Settled { targets: Matrix, repairs: List<Repair> }
 
 pub fn settle(requested: [List<F64>], on_contradiction: OnContradiction) -> Settled fails Refusal {
+  claim if succeeds { is_consistent(result.targets) }
+  claim if succeeds { lists_changes(result.repairs, requested, result.targets) }
+  claim if succeeds and on_contradiction is :refuse { result.repairs.is_empty() }
+
   targets = well_formed(requested)
   if is_consistent(targets) { return Settled { targets, repairs: [] } }
   match on_contradiction {
@@ -43,11 +47,19 @@ pub fn settle(requested: [List<F64>], on_contradiction: OnContradiction) -> Sett
 
 // Checks each entry, and returns the table that the entries above the diagonal describe.
 fn well_formed(requested: [List<F64>]) -> Matrix fails Refusal {
+  claim if succeeds { lists_changes([], requested, result) }
+
   size = requested.size
   if requested.any(row => row.size != size) { fail :wrong_shape }
   for i in 0..size {
+    invariant every row in 0..i {
+      every j in row + 1..size { not requested[row][j].is_nan() }
+    }
+
     if not is_same(requested[i][i], 1.0) { fail :diagonal_not_one(i) }
     for j in i + 1..size {
+      invariant every done in i + 1..j { not requested[i][done].is_nan() }
+
       if not (-1.0 <= requested[i][j] <= 1.0) { fail :out_of_range(i, j) }
       if not is_same(requested[i][j], requested[j][i]) { fail :not_symmetric(i, j) }
     }
@@ -60,7 +72,7 @@ fn is_same(a: F64, b: F64) -> Bool { (a - b).abs() <= entry_tolerance }
 
 // The correlations of real columns always form a matrix with no negative eigenvalue. That's so,
 // within the tolerance, exactly when adding it to the diagonal gives one with a Cholesky factor.
-fn is_consistent(targets: Matrix) -> Bool {
+pub fn is_consistent(targets: Matrix) -> Bool {
   var factor = Matrix()
   for i, wanted in targets {
     var row = List<F64>()
@@ -90,6 +102,8 @@ fn among(targets: Matrix, columns: [Int]) -> Matrix {
 }
 
 fn nearest_consistent(targets: Matrix) -> Matrix {
+  claim is_square(result, targets.size) and is_consistent(result)
+
   found = nearest.correlation_matrix(targets)
   quiet = matrices.unit_symmetric(targets.size, (i, j) => {
     if (found[i][j] - targets[i][j]).abs() <= repair_noise { targets[i][j] } else { found[i][j] }
@@ -105,13 +119,55 @@ fn nearest_consistent(targets: Matrix) -> Matrix {
 }
 
 fn changes(before: [List<F64>], after: [List<F64>]) -> List<Repair> {
+  proved require is_square(before, before.size), is_square(after, before.size)
+  claim lists_changes(result, before, after)
+
   var repairs = List<Repair>()
   for first in 0..before.size {
+    invariant every repair in repairs { repair.is_change(before, after) }
+    invariant every i in 0..first {
+      every j in i + 1..before.size { after[i][j] == before[i][j] or is_listed(repairs, i, j) }
+    }
+
     for second in first + 1..before.size {
+      invariant every repair in repairs { repair.is_change(before, after) }
+      invariant every i in 0..first {
+        every j in i + 1..before.size { after[i][j] == before[i][j] or is_listed(repairs, i, j) }
+      }
+
+      invariant every j in first + 1..second {
+        after[first][j] == before[first][j] or is_listed(repairs, first, j)
+      }
+
       (requested, repaired) = (before[first][second], after[first][second])
       if repaired != requested { repairs.push(Repair { first, second, requested, repaired }) }
     }
   }
 
   repairs
+}
+
+// The repairs are exactly the pairs whose target isn't the one that was requested.
+pub spec fn lists_changes(repairs: [Repair], requested: [List<F64>], used: [List<F64>]) -> Bool {
+  is_square(requested, requested.size)
+    and is_square(used, requested.size)
+    and (every repair in repairs { repair.is_change(requested, used) })
+    and every first in 0..requested.size {
+      every second in first + 1..requested.size {
+        used[first][second] == requested[first][second] or is_listed(repairs, first, second)
+      }
+    }
+}
+
+spec fn Repair.is_change(self, requested: [List<F64>], used: [List<F64>]) -> Bool {
+  require is_square(requested, requested.size), is_square(used, requested.size)
+
+  0 <= @first < @second < requested.size
+    and identical(@requested, requested[@first][@second])
+    and identical(@repaired, used[@first][@second])
+    and @repaired != @requested
+}
+
+spec fn is_listed(repairs: [Repair], first: Int, second: Int) -> Bool {
+  any repair in repairs { repair.first == first and repair.second == second }
 }
