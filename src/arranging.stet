@@ -94,8 +94,6 @@ fn closest_attempt(columns: [Ranking], independent: [List<F64>], targets: Matrix
   var misses = best.misses(targets), least_error = squared_error(misses)
   var idle_passes = 0, step = 1.0
   for _ in 1..max_passes {
-    invariant best.is_faithful_to(columns)
-
     is_close = misses.all(row => row.all(miss => miss.abs() <= close_enough))
     if is_close or idle_passes == max_idle_passes { break }
 

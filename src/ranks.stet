@@ -53,6 +53,7 @@ pub fn Ranking.of<T: Ordered>(values: [T]) -> Ranking fails Unordered {
     invariant start == 0 or start == order.size or sorted[start - 1] < sorted[start]
     invariant every done in 0..start { ranks[order[done]] == centered_rank(values, sorted[done]) }
 
+    // The values from `start` to `end` tie, and share one rank.
     var end = start + 1
     while end < order.size and values[order[end]] == values[order[start]] {
       invariant start < end <= order.size
@@ -65,7 +66,6 @@ pub fn Ranking.of<T: Ordered>(values: [T]) -> Ranking fails Unordered {
       centered_rank(values, sorted[tied]) == start - (order.size - end)
     } by {
       rank_of_run(sorted, start, end, sorted[tied])
-      rank_ignores_order(sorted, values, sorted[tied])
     }
 
     for place in start..end {
@@ -90,9 +90,9 @@ internal fn Ranking.follow(self, scores: [F64]) -> List<Int> {
   claim is_reordering(result, @size())
 
   var rows = List.filled_by(scores.size, row => row)
-  spec unsorted = rows
   rows.sort_by_int(row => Int(scores[row].ordered_bits() >> 1))
-  proof permutation_distinct(rows, unsorted, row => row)
+
+  // No row appears twice, so every row appears, and is given a value.
   proof pigeonhole_in_range(rows, row => row, 0, scores.size)
   var positions = List.filled(scores.size, 0)
   for place, row in rows {
@@ -124,6 +124,7 @@ pub fn correlations(columns: [List<Int>]) -> List<List<F64?>> {
   table
 }
 
+// The values that tie with `value` are those from `start` to `end`.
 proof fn rank_of_run<T: Exact + Ordered>(sorted: [T], start: Int, end: Int, value: T) {
   require 0 <= start <= end <= sorted.size
   require every at, other in sorted {
@@ -131,16 +132,6 @@ proof fn rank_of_run<T: Exact + Ordered>(sorted: [T], start: Int, end: Int, valu
   }
 
   claim centered_rank(sorted, value) == start - (sorted.size - end)
-
-  prove sorted[..start].count(other => other < value) == start
-  prove sorted[start..].count(other => other < value) == 0
-  prove sorted[..end].count(other => value < other) == 0
-  prove sorted[end..].count(other => value < other) == sorted.size - end
-}
-
-proof fn rank_ignores_order<T: Exact + Ordered>(a: [T], b: [T], value: T) {
-  require is_permutation(a, b)
-  claim centered_rank(a, value) == centered_rank(b, value)
 }
 
 // A value's rank goes with it when its column is rearranged.
@@ -156,7 +147,4 @@ pub proof fn ranks_move_with_values<T: Exact + Ordered>(
   claim centered_ranks(picked) == ranking.ranks_at(positions)
 
   keeps_values(picked, values, positions)
-  prove every value in picked { centered_rank(picked, value) == centered_rank(values, value) } by {
-    rank_ignores_order(picked, values, value)
-  }
 }

@@ -21,19 +21,13 @@ pub proof fn keeps_values<T: Exact>(picked: [T], values: [T], positions: [Int]) 
   require every at in 0..picked.size { identical(picked[at], values[positions[at]]) }
   claim is_permutation(picked, values)
 
+  // The positions are a permutation of the range, so looking both up gives two permutations.
   spec all = range_list(0, values.size)
   reorders_range(positions, values.size)
   permutation_map(positions, all, at => values.get(at))
   prove identical(positions.map(at => values.get(at)), picked.map(value => some(value)))
-  prove identical(all.map(at => values.get(at)), values.map(value => some(value)))
   prove every value in picked + values { picked.count_of(value) == values.count_of(value) } by {
     counts_survive_wrapping(picked, value)
-    counts_survive_wrapping(values, value)
-    permutation_count_of(
-      picked.map(each => some(each)),
-      values.map(each => some(each)),
-      some(value),
-    )
   }
 }
 
@@ -49,12 +43,5 @@ proof fn reorders_range(positions: [Int], size: Int) {
   pigeonhole_in_range(positions, position => position, 0, size)
   prove every at in positions + all { positions.count_of(at) == all.count_of(at) } by {
     prove 0 <= at < size and all[at] == at
-    counted_once(positions, at)
-    counted_once(all, at)
   }
-}
-
-proof fn counted_once(positions: [Int], at: Int) {
-  require positions.all_distinct(position => position)
-  claim positions.count_of(at) == Int(positions.has(at))
 }

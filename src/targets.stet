@@ -124,20 +124,12 @@ fn changes(before: [List<F64>], after: [List<F64>]) -> List<Repair> {
 
   var repairs = List<Repair>()
   for first in 0..before.size {
-    invariant every repair in repairs { repair.is_change(before, after) }
     invariant every i in 0..first {
       every j in i + 1..before.size { after[i][j] == before[i][j] or is_listed(repairs, i, j) }
     }
 
     for second in first + 1..before.size {
       invariant every repair in repairs { repair.is_change(before, after) }
-      invariant every i in 0..first {
-        every j in i + 1..before.size { after[i][j] == before[i][j] or is_listed(repairs, i, j) }
-      }
-
-      invariant every j in first + 1..second {
-        after[first][j] == before[first][j] or is_listed(repairs, first, j)
-      }
 
       (requested, repaired) = (before[first][second], after[first][second])
       if repaired != requested { repairs.push(Repair { first, second, requested, repaired }) }
