@@ -1,0 +1,42 @@
+// Joins large tables as a user's program would, and checks what comes back.
+import correlate
+import random
+
+fn all_pairs(size: Size, target: F64) -> List<List<F64>> {
+  List.filled_by(size, i => List.filled_by(size, j => if i == j { 1.0 } else { target }))
+}
+
+// Column 0 has only ten different values, so its correlations move in coarser steps.
+fn check(
+  column_count: Size,
+  row_count: Size,
+  target: F64,
+  allowed_miss: F64,
+  allowed_tied_miss: F64,
+) {
+  var rng = random.new(1)
+  columns = List.filled_by(column_count, i => {
+    variety = if i == 0 { 10 } else { 1 << 40 }
+    List.filled_by(row_count, _ => rng.below(variety))
+  })
+
+  joined = correlate.join(columns, all_pairs(column_count, target), edit rng, :repair)
+  for i, column in columns {
+    if joined.rows.map(row => row[i]).sorted() != column.sorted() { panic("column {i} changed") }
+    for j, achieved in joined.achieved[i] {
+      allowed = if i == 0 or j == 0 { allowed_tied_miss } else { allowed_miss }
+      if not (achieved is some(value) and value.is_near(joined.targets[i][j], allowed)) {
+        panic("columns {i} and {j} missed their target")
+      }
+    }
+  }
+}
+
+fn main() {
+  // This many rows take the sums of ranks past what a float holds exactly.
+  check(3, 1_000_000, 0.6, 0.0005, 0.0005)
+  check(100, 2000, 0.4, 0.001, 0.002)
+
+  // Every one of these targets needs repair.
+  check(100, 2000, -0.5, 0.02, 0.02)
+}
