@@ -2,6 +2,7 @@
 
 ## Open questions
 - **Is a target that ties put out of reach a contradiction?** A column that is "yes" one time in twenty can't have a rank correlation of 0.9 with a price. We say no: a contradiction is among the targets alone. Such a target is approached, and the achieved correlations show the gap.
+- **Must the scores be the classic ones?** Iman and Conover shuffle normal quantiles and make one pass. We draw normal scores, since short shuffles are often collinear, and make several passes, since one falls well short on tied columns. So the rows won't match another program's.
 
 ## Rules that must always hold
 1. Every column comes back with exactly the values it had: none is lost, repeated or changed.
@@ -10,3 +11,13 @@
 4. Every target that a repair changed is listed, with what I asked for and what was used. Targets that agree are left alone.
 5. With enough rows, the columns move together as I asked.
 6. The same columns, targets and random numbers give the same rows.
+
+## Other rules
+- Targets contradict when their table has an eigenvalue below -1e-8. So 1, -1, and -0.5 among three columns are all allowed.
+- A table may be off by 1e-12 in its symmetry and its diagonal. The entry above the diagonal is used, and that isn't listed as a repair.
+- A target outside -1 to 1 is refused even when a repair is asked for.
+- A refusal names a set of columns from which none can be spared. There may be other such sets.
+- A repair weighs all targets equally, so it may change a 0, a 1 or a -1. It lists each pair once, with the lower column first.
+- No columns, empty columns and constant columns are accepted.
+- 0.0 and -0.0 tie, and each keeps its sign. Infinities are ordinary values.
+- A seed gives the same rows within one release of Stet, whose normal draws may change in their last digits between releases.

@@ -1,3 +1,65 @@
 # correlate
 
-Rearranges independently drawn columns so that they rise and fall together as requested, while every column keeps exactly the values it had.
+Rearranges independently drawn columns so that they rise and fall together as requested, while every column keeps exactly the values it had. It uses the Iman-Conover method: it builds correlated normal scores, and reorders each column to follow their ranks.
+
+Add it to a Stet project with `stet add PATH/TO/THIS/FOLDER local/correlate`.
+
+```stet
+import local/correlate
+import random
+
+fn main() {
+  prices = [9.5, 12.0, 10.0, 14.5, 11.0, 13.0, 8.0, 15.0]
+  demands = [310, 280, 450, 390, 280, 520, 340, 410]
+  var rng = random.new(1)
+
+  joined = correlate.join_pair(prices, demands, -0.7, edit rng)
+  for (price, demand) in joined.rows { Console.print("{price} {demand}") }
+  if joined.achieved[0][1] is some(achieved) { Console.print("achieved {achieved.to_fixed(2)}") }
+}
+```
+
+| Call | What it does |
+|-|-|
+| `join_pair(first, second, target, edit rng)` | Joins two columns, of any two ordered types, into pairs. |
+| `join(columns, targets, edit rng)` | Joins any number of columns of one type. Each row is a list. |
+| `arrange(rankings, targets, edit rng)` | Joins any number of columns of different types, each given as `Ranking.of(values)`. Each row lists the positions of its values. demo/main.stet builds records from them. |
+| `repair(targets)` | Returns the nearest `targets` that agree, and the `repairs`, without joining anything. |
+
+`targets[i][j]` is the rank (Spearman) correlation wanted between columns i and j, so the table is symmetric, with ones on its diagonal. A join returns:
+
+- `rows`, in random order.
+- `achieved[i][j]`, measured from those rows with ties sharing their ranks. It's none if either column has fewer than two different values.
+- `targets`, as they were aimed for, and `repairs`, which lists each one that was changed.
+
+## Targets that contradict one another
+Three columns can't each have a correlation of -0.9 with the other two. `join` and `arrange` fail with `:contradictory(columns)`, which names a set of columns at fault. Pass `:repair` to use the nearest targets that agree, by least squares:
+
+```stet
+columns: List<List<Int>> = [[1, 2, 3, 4, 5], [10, 20, 30, 40, 50], [7, 7, 8, 9, 9]]
+targets: List<List<F64>> = [[1.0, -0.9, -0.9], [-0.9, 1.0, -0.9], [-0.9, -0.9, 1.0]]
+repaired = correlate.join(columns, targets, edit rng, :repair)
+for change in repaired.repairs { Console.print("{change}") }  // Each -0.9 becomes about -0.5.
+```
+
+Columns of unequal length, a NaN and a malformed table are always refused. src/refusal.stet lists the cases.
+
+## How close it gets
+It corrects its aim over up to 30 passes, and keeps the closest. With a thousand rows, most targets are met to within 0.001. Look at `achieved`, since a miss isn't a failure, and it's larger in these cases:
+
+- There are few rows, or more columns than rows.
+- The targets are at the edge of what's possible, as repaired ones always are. They miss by about 0.02, or by 0.1 or so with a yes-or-no column.
+- Ties put a target out of reach. That can pull the same column's other correlations off too.
+
+A million rows of ten columns take about 3 seconds, or several times that if the targets can't be met. Repairing the targets for 300 columns takes up to about 2 seconds.
+
+## What's proved
+These hold whenever a call returns. They're proved for `join` on Int and F64 columns, and `join_pair` on an F64 and an Int column. Other types run the same code, and are tested.
+
+- Each returned column is an exact rearrangement of its input. `arrange` uses each position once.
+- The reported correlations are computed from the ranks of the returned rows, with ties sharing theirs. The formula that turns ranks into a correlation is only tested, against the textbook one.
+- Every pair whose returned target differs from the requested one is listed, with both values, and no other pair is. None differs unless a repair was asked for.
+
+The returned targets, repaired or not, are checked for contradictions on every call.
+
+Only tested: that this check is right, that good input is accepted, that a repair is the nearest and leaves agreeing targets alone, how close the correlations come, and that a seed repeats its rows.
