@@ -48,7 +48,7 @@ Columns of unequal length, a NaN and a malformed table are always refused. src/r
 It corrects its aim over up to 30 passes, and keeps the closest. With a thousand rows, most targets are met to within 0.001. Look at `achieved`, since a miss isn't a failure, and it's larger in these cases:
 
 - There are few rows, or more columns than rows.
-- The targets are at the edge of what's possible, as repaired ones always are. They miss by about 0.02, or by 0.1 or so with a yes-or-no column.
+- The targets are at the edge of what's possible, as repaired ones always are. They miss by 0.02 to 0.03, or by 0.1 or so with a yes-or-no column.
 - Ties put a target out of reach. That can pull the same column's other correlations off too.
 
 A million rows of ten columns take about 3 seconds, or several times that if the targets can't be met. Repairing the targets for 300 columns takes up to about 2 seconds.
