@@ -4,6 +4,7 @@ pub module
 
 import random { Rng }
 import ./src/arranging { arranged_ranks }
+import ./src/matrices { is_table }
 import ./src/ranks { centered_ranks, correlations, ranks_move_with_values }
 import ./src/refusal
 import ./src/reordering { column_of, is_reordering, keeps_values }
@@ -40,7 +41,7 @@ pub fn join<T: Ordered + Copy>(
     )
   }
 
-  claim if succeeds { is_consistent(result.targets) }
+  claim if succeeds { is_table(result.targets) and is_consistent(result.targets) }
   claim if succeeds { lists_changes(result.repairs, targets, result.targets) }
   claim if succeeds and on_contradiction is :refuse { result.repairs.is_empty() }
 
@@ -110,7 +111,7 @@ pub fn arrange(
     identical(result.achieved, correlations(arranged_ranks(columns, result.rows)))
   }
 
-  claim if succeeds { is_consistent(result.targets) }
+  claim if succeeds { is_table(result.targets) and is_consistent(result.targets) }
   claim if succeeds { lists_changes(result.repairs, targets, result.targets) }
   claim if succeeds and on_contradiction is :refuse { result.repairs.is_empty() }
 
@@ -120,7 +121,7 @@ pub fn arrange(
 // Returns the nearest targets that don't contradict one another, and lists each one that changed.
 // Targets that already agree come back as they are.
 pub fn repair(targets: [List<F64>]) -> Settled fails Refusal {
-  claim if succeeds { is_consistent(result.targets) }
+  claim if succeeds { is_table(result.targets) and is_consistent(result.targets) }
   claim if succeeds { lists_changes(result.repairs, targets, result.targets) }
 
   settling.settle(targets, :repair)

@@ -1,6 +1,6 @@
 // Chooses which value of each column goes in each row.
 import random { Rng }
-import ./matrices { Matrix, dot }
+import ./matrices { Matrix, dot, is_table }
 import ./ranks { Ranking }
 import ./refusal { Refusal }
 import ./reordering { column_of, is_reordering }
@@ -46,7 +46,7 @@ pub fn arrange(
     identical(result.achieved, ranks.correlations(arranged_ranks(columns, result.rows)))
   }
 
-  claim if succeeds { is_consistent(result.targets) }
+  claim if succeeds { is_table(result.targets) and is_consistent(result.targets) }
   claim if succeeds { lists_changes(result.repairs, targets, result.targets) }
   claim if succeeds and on_contradiction is :refuse { result.repairs.is_empty() }
 

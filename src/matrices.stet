@@ -8,6 +8,17 @@ pub spec fn is_square(rows: [List<F64>], size: Int) -> Bool {
   rows.size == size and every row in rows { row.size == size }
 }
 
+// Square and symmetric, with ones on the diagonal and a number from -1 to 1 everywhere else.
+pub spec fn is_table(rows: [List<F64>]) -> Bool {
+  is_square(rows, rows.size)
+    and (every i in 0..rows.size { identical(rows[i][i], 1.0) })
+    and every i in 0..rows.size {
+      every j in i + 1..rows.size {
+        -1.0 <= rows[i][j] <= 1.0 and identical(rows[j][i], rows[i][j])
+      }
+    }
+}
+
 // Returns a symmetric matrix with ones on its diagonal. `entry(i, j)` is only asked for i < j.
 pub fn unit_symmetric(size: Size, entry: fn(Int, Int) -> F64) -> Matrix {
   List.filled_by(size, i => {

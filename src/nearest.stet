@@ -11,7 +11,7 @@ const max_steps = 10_000
 // diagonal was first shifted by just enough to end up as ones. Moving each shift by its error is
 // Higham's method of alternating projections (2002). This adds Nesterov's momentum to it.
 pub fn correlation_matrix(targets: Matrix) -> Matrix {
-  claim matrices.is_square(result, targets.size)
+  claim result.size == targets.size and matrices.is_table(result)
 
   size = targets.size
   var shifted = copy targets, nearest = without_negative_eigenvalues(shifted)
@@ -33,7 +33,12 @@ pub fn correlation_matrix(targets: Matrix) -> Matrix {
 
   // Scaling removes the last of the error, and only rounding could take an entry past 1 or -1.
   matrices.unit_symmetric(size, (i, j) => {
-    (nearest[i][j] / (nearest[i][i] * nearest[j][j]).sqrt()).clamp(-1.0, 1.0)
+    scaled = nearest[i][j] / (nearest[i][i] * nearest[j][j]).sqrt()
+    if scaled.is_nan() {
+      panic("the search for the nearest correlation matrix diverged")
+    }
+
+    scaled.clamp(-1.0, 1.0)
   })
 }
 

@@ -1,5 +1,5 @@
 // Decides whether a table of target correlations can be used, and repairs it if the caller asks.
-import ./matrices { Matrix, dot, is_square }
+import ./matrices { Matrix, dot, is_square, is_table }
 import ./nearest
 import ./refusal { Refusal }
 
@@ -30,7 +30,7 @@ Repair is Shown {
 pub data Settled { targets: Matrix, repairs: List<Repair> }
 
 pub fn settle(requested: [List<F64>], on_contradiction: OnContradiction) -> Settled fails Refusal {
-  claim if succeeds { is_consistent(result.targets) }
+  claim if succeeds { is_table(result.targets) and is_consistent(result.targets) }
   claim if succeeds { lists_changes(result.repairs, requested, result.targets) }
   claim if succeeds and on_contradiction is :refuse { result.repairs.is_empty() }
 
@@ -47,18 +47,18 @@ pub fn settle(requested: [List<F64>], on_contradiction: OnContradiction) -> Sett
 
 // Checks each entry, and returns the table that the entries above the diagonal describe.
 fn well_formed(requested: [List<F64>]) -> Matrix fails Refusal {
-  claim if succeeds { lists_changes([], requested, result) }
+  claim if succeeds { is_table(result) and lists_changes([], requested, result) }
 
   size = requested.size
   if requested.any(row => row.size != size) { fail :wrong_shape }
   for i in 0..size {
     invariant every row in 0..i {
-      every j in row + 1..size { not requested[row][j].is_nan() }
+      every j in row + 1..size { -1.0 <= requested[row][j] <= 1.0 }
     }
 
     if not is_same(requested[i][i], 1.0) { fail :diagonal_not_one(i) }
     for j in i + 1..size {
-      invariant every done in i + 1..j { not requested[i][done].is_nan() }
+      invariant every done in i + 1..j { -1.0 <= requested[i][done] <= 1.0 }
 
       if not (-1.0 <= requested[i][j] <= 1.0) { fail :out_of_range(i, j) }
       if not is_same(requested[i][j], requested[j][i]) { fail :not_symmetric(i, j) }
@@ -72,6 +72,7 @@ fn is_same(a: F64, b: F64) -> Bool { (a - b).abs() <= entry_tolerance }
 
 // The correlations of real columns always form a matrix with no negative eigenvalue. That's so,
 // within the tolerance, exactly when adding it to the diagonal gives one with a Cholesky factor.
+// This reads nothing above the diagonal, so its answer only means something for a symmetric table.
 pub fn is_consistent(targets: Matrix) -> Bool {
   var factor = Matrix()
   for i, wanted in targets {
@@ -102,7 +103,8 @@ fn among(targets: Matrix, columns: [Int]) -> Matrix {
 }
 
 fn nearest_consistent(targets: Matrix) -> Matrix {
-  claim is_square(result, targets.size) and is_consistent(result)
+  proved require is_table(targets)
+  claim result.size == targets.size and is_table(result) and is_consistent(result)
 
   found = nearest.correlation_matrix(targets)
   quiet = matrices.unit_symmetric(targets.size, (i, j) => {
