@@ -8,7 +8,7 @@ import ./src/matrices { is_table }
 import ./src/ranks { centered_ranks, correlations, ranks_move_with_values }
 import ./src/refusal
 import ./src/reordering { column_of, is_reordering, keeps_values }
-import ./src/targets as settling { is_consistent, lists_changes }
+import ./src/targets as settling { agree, is_consistent, lists_changes }
 
 pub type Joined<Row> = arranging.Joined<Row>
 pub type Ranking = ranks.Ranking
@@ -43,6 +43,7 @@ pub fn join<T: Ordered + Copy>(
 
   claim if succeeds { is_table(result.targets) and is_consistent(result.targets) }
   claim if succeeds { lists_changes(result.repairs, targets, result.targets) }
+  claim if succeeds and agree(targets) { result.repairs.is_empty() }
   claim if succeeds and on_contradiction is :refuse { result.repairs.is_empty() }
 
   rankings = List.filled_by(columns.size, i => rank_column(columns[i], i))
@@ -113,6 +114,7 @@ pub fn arrange(
 
   claim if succeeds { is_table(result.targets) and is_consistent(result.targets) }
   claim if succeeds { lists_changes(result.repairs, targets, result.targets) }
+  claim if succeeds and agree(targets) { result.repairs.is_empty() }
   claim if succeeds and on_contradiction is :refuse { result.repairs.is_empty() }
 
   arranging.arrange(columns, targets, edit rng, on_contradiction)
@@ -123,6 +125,7 @@ pub fn arrange(
 pub fn repair(targets: [List<F64>]) -> Settled fails Refusal {
   claim if succeeds { is_table(result.targets) and is_consistent(result.targets) }
   claim if succeeds { lists_changes(result.repairs, targets, result.targets) }
+  claim if succeeds and agree(targets) { result.repairs.is_empty() }
 
   settling.settle(targets, :repair)
 }

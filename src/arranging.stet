@@ -5,7 +5,7 @@ import ./ranks { Ranking }
 import ./refusal { Refusal }
 import ./reordering { column_of, is_reordering }
 import ./scores
-import ./targets as settling { OnContradiction, Repair, is_consistent, lists_changes }
+import ./targets as settling { OnContradiction, Repair, agree, is_consistent, lists_changes }
 
 // The search ends once every correlation is this close, which is half a unit in the third decimal
 // place, or after this many passes in all, or this many in a row that came no closer.
@@ -48,6 +48,7 @@ pub fn arrange(
 
   claim if succeeds { is_table(result.targets) and is_consistent(result.targets) }
   claim if succeeds { lists_changes(result.repairs, targets, result.targets) }
+  claim if succeeds and agree(targets) { result.repairs.is_empty() }
   claim if succeeds and on_contradiction is :refuse { result.repairs.is_empty() }
 
   row_count = if columns.is_empty() { 0 } else { columns[0].size() }

@@ -32,6 +32,7 @@ pub data Settled { targets: Matrix, repairs: List<Repair> }
 pub fn settle(requested: [List<F64>], on_contradiction: OnContradiction) -> Settled fails Refusal {
   claim if succeeds { is_table(result.targets) and is_consistent(result.targets) }
   claim if succeeds { lists_changes(result.repairs, requested, result.targets) }
+  claim if succeeds and agree(requested) { result.repairs.is_empty() }
   claim if succeeds and on_contradiction is :refuse { result.repairs.is_empty() }
 
   targets = well_formed(requested)
@@ -48,6 +49,7 @@ pub fn settle(requested: [List<F64>], on_contradiction: OnContradiction) -> Sett
 // Checks each entry, and returns the table that the entries above the diagonal describe.
 fn well_formed(requested: [List<F64>]) -> Matrix fails Refusal {
   claim if succeeds { is_table(result) and lists_changes([], requested, result) }
+  claim if succeeds { identical(result, mirrored(requested)) }
 
   size = requested.size
   if requested.any(row => row.size != size) { fail :wrong_shape }
@@ -65,8 +67,15 @@ fn well_formed(requested: [List<F64>]) -> Matrix fails Refusal {
     }
   }
 
-  matrices.unit_symmetric(size, (i, j) => requested[i][j])
+  mirrored(requested)
 }
+
+fn mirrored(requested: [List<F64>]) -> Matrix {
+  matrices.unit_symmetric(requested.size, (i, j) => requested[i][j])
+}
+
+// Whether the requested targets can all hold. Only those above the diagonal count.
+pub fn agree(requested: [List<F64>]) -> Bool { is_consistent(mirrored(requested)) }
 
 fn is_same(a: F64, b: F64) -> Bool { (a - b).abs() <= entry_tolerance }
 
@@ -130,8 +139,11 @@ fn changes(before: [List<F64>], after: [List<F64>]) -> List<Repair> {
       every j in i + 1..before.size { after[i][j] == before[i][j] or is_listed(repairs, i, j) }
     }
 
+    invariant is_in_order(repairs) and every repair in repairs { repair.first < first }
+
     for second in first + 1..before.size {
       invariant every repair in repairs { repair.is_change(before, after) }
+      invariant is_in_order(repairs) and every repair in repairs { repair.is_before(first, second) }
 
       (requested, repaired) = (before[first][second], after[first][second])
       if repaired != requested { repairs.push(Repair { first, second, requested, repaired }) }
@@ -141,11 +153,12 @@ fn changes(before: [List<F64>], after: [List<F64>]) -> List<Repair> {
   repairs
 }
 
-// The repairs are exactly the pairs whose target isn't the one that was requested.
+// The repairs are exactly the pairs whose target isn't the one that was requested, each once.
 pub spec fn lists_changes(repairs: [Repair], requested: [List<F64>], used: [List<F64>]) -> Bool {
   is_square(requested, requested.size)
     and is_square(used, requested.size)
     and (every repair in repairs { repair.is_change(requested, used) })
+    and is_in_order(repairs)
     and every first in 0..requested.size {
       every second in first + 1..requested.size {
         used[first][second] == requested[first][second] or is_listed(repairs, first, second)
@@ -164,4 +177,15 @@ spec fn Repair.is_change(self, requested: [List<F64>], used: [List<F64>]) -> Boo
 
 spec fn is_listed(repairs: [Repair], first: Int, second: Int) -> Bool {
   any repair in repairs { repair.first == first and repair.second == second }
+}
+
+// By first column and then by second, so no pair comes twice.
+spec fn is_in_order(repairs: [Repair]) -> Bool {
+  every at, later in repairs {
+    every earlier in 0..at { repairs[earlier].is_before(later.first, later.second) }
+  }
+}
+
+spec fn Repair.is_before(self, first: Int, second: Int) -> Bool {
+  @first < first or (@first == first and @second < second)
 }
