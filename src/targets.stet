@@ -34,11 +34,12 @@ pub fn settle(requested: [List<F64>], on_contradiction: OnContradiction) -> Sett
   claim if succeeds { lists_changes(result.repairs, requested, result.targets) }
   claim if succeeds and agree(requested) { result.repairs.is_empty() }
   claim if succeeds and on_contradiction is :refuse { result.repairs.is_empty() }
+  claim if fails :contradictory(columns) { is_conflict(requested, columns) }
 
   targets = well_formed(requested)
   if is_consistent(targets) { return Settled { targets, repairs: [] } }
   match on_contradiction {
-    :refuse => fail :contradictory(conflicting_columns(targets))
+    :refuse => fail :contradictory(conflicting_columns(requested))
     :repair => {
       repaired = nearest_consistent(targets)
       Settled { repairs: changes(requested, repaired), targets: repaired }
@@ -71,11 +72,18 @@ fn well_formed(requested: [List<F64>]) -> Matrix fails Refusal {
 }
 
 fn mirrored(requested: [List<F64>]) -> Matrix {
+  proved require is_square(requested, requested.size)
+  claim never panics
+
   matrices.unit_symmetric(requested.size, (i, j) => requested[i][j])
 }
 
 // Whether the requested targets can all hold. Only those above the diagonal count.
-pub fn agree(requested: [List<F64>]) -> Bool { is_consistent(mirrored(requested)) }
+pub fn agree(requested: [List<F64>]) -> Bool {
+  proved require is_square(requested, requested.size)
+
+  is_consistent(mirrored(requested))
+}
 
 fn is_same(a: F64, b: F64) -> Bool { (a - b).abs() <= entry_tolerance }
 
@@ -96,19 +104,63 @@ pub fn is_consistent(targets: Matrix) -> Bool {
   true
 }
 
-// Leaves out each column that the contradiction doesn't need.
-fn conflicting_columns(targets: Matrix) -> List<Int> {
-  var columns = List.filled_by(targets.size, column => column)
-  for suspect in reverse 0..targets.size {
-    others = columns.filter(column => column != suspect)
-    if not is_consistent(among(targets, others)) { columns = others }
-  }
+// At the very edge of the tolerance, rounding can make a column look needed until another has been
+// left out. So this goes on until a whole pass finds none to spare.
+fn conflicting_columns(requested: [List<F64>]) -> List<Int> {
+  proved require is_square(requested, requested.size)
+  claim if not agree(requested) { is_conflict(requested, result) }
 
-  columns
+  var columns = List.filled_by(requested.size, column => column)
+  prove identical(among(requested, columns), mirrored(requested))
+  loop {
+    decreases columns.size
+    invariant are_columns(columns, requested.size)
+    invariant agree(requested) or not agree_among(requested, columns)
+
+    needed = without_spares(requested, columns)
+    if needed.size == columns.size { return columns }
+    columns = needed
+  }
 }
 
-fn among(targets: Matrix, columns: [Int]) -> Matrix {
-  columns.map(i => columns.map(j => targets[i][j]))
+// Leaves out each column that the contradiction doesn't need, from the last to the first.
+fn without_spares(requested: [List<F64>], columns: [Int]) -> List<Int> {
+  proved require is_square(requested, requested.size), are_columns(columns, requested.size)
+  claim are_columns(result, requested.size) and result.size <= columns.size
+  claim agree_among(requested, columns) or not agree_among(requested, result)
+  claim if result.size == columns.size {
+    every at in 0..columns.size { agree_among(requested, columns.without(at)) }
+  }
+
+  var needed = copy columns
+  for suspect in reverse 0..columns.size {
+    invariant are_columns(needed, requested.size) and suspect <= needed.size <= columns.size
+    invariant agree_among(requested, columns) or not agree_among(requested, needed)
+    invariant if needed.size == columns.size {
+      needed == columns
+        and every at in suspect..columns.size { agree_among(requested, columns.without(at)) }
+    }
+
+    var others = copy needed
+    others.remove(suspect)
+    if not agree_among(requested, others) { needed = others }
+  }
+
+  needed
+}
+
+// Whether the targets among just these columns can all hold.
+fn agree_among(requested: [List<F64>], columns: [Int]) -> Bool {
+  proved require is_square(requested, requested.size), are_columns(columns, requested.size)
+
+  is_consistent(among(requested, columns))
+}
+
+fn among(requested: [List<F64>], columns: [Int]) -> Matrix {
+  proved require is_square(requested, requested.size), are_columns(columns, requested.size)
+  claim never panics
+
+  matrices.unit_symmetric(columns.size, (i, j) => requested[columns[i]][columns[j]])
 }
 
 fn nearest_consistent(targets: Matrix) -> Matrix {
@@ -188,4 +240,20 @@ spec fn is_in_order(repairs: [Repair]) -> Bool {
 
 spec fn Repair.is_before(self, first: Int, second: Int) -> Bool {
   @first < first or (@first == first and @second < second)
+}
+
+// The targets among these columns can't all hold, and without any one of them, the rest could.
+pub spec fn is_conflict(requested: [List<F64>], columns: [Int]) -> Bool {
+  is_square(requested, requested.size)
+    and columns.size <= requested.size <= 1 << 48
+    and are_columns(columns, requested.size)
+    and not agree_among(requested, columns)
+    and every at in 0..columns.size { agree_among(requested, columns.without(at)) }
+}
+
+// Some of a table's columns, each once, from the lowest up.
+spec fn are_columns(columns: [Int], size: Int) -> Bool {
+  columns.size <= size and every at, column in columns {
+    0 <= column < size and every earlier in 0..at { columns[earlier] < column }
+  }
 }

@@ -59,6 +59,20 @@ test "every column that's named is needed" (size: plain.Width, entries: List<pla
   }
 }
 
+// The last three columns are within rounding of the tolerance. They pass the check beside column 0
+// and fail it alone, so a single pass kept column 1 and never asked about it again.
+test "a column that can be spared isn't named, even at the very edge of the tolerance" {
+  targets: Matrix = [
+    [1.0, 0.1, 0.1, 0.0, -0.1],
+    [0.1, 1.0, 0.1, 0.0, 0.1],
+    [0.1, 0.1, 1.0, -0.5000000050000001, -0.5000000049999997],
+    [0.0, 0.0, -0.5000000050000001, 1.0, -0.5000000050000001],
+    [-0.1, 0.1, -0.5000000049999997, -0.5000000050000001, 1.0],
+  ]
+
+  expect usable(targets) fails :contradictory([2, 3, 4])
+}
+
 test "a malformed table isn't repaired" {
   expect settle(three(0.0, 1.5, 0.0), :repair) fails :out_of_range(0, 2)
   expect settle([[1.0, 0.5], [0.0, 1.0]], :repair) fails :not_symmetric(0, 1)
