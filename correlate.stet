@@ -8,7 +8,7 @@ import ./src/matrices { is_table }
 import ./src/ranks { centered_ranks, correlations, ranks_move_with_values }
 import ./src/refusal
 import ./src/reordering { column_of, is_reordering, keeps_values }
-import ./src/targets as settling { agree, is_consistent, lists_changes }
+import ./src/targets as settling { agree, can_settle, is_consistent, is_fault_in, lists_changes }
 
 pub type Joined<Row> = arranging.Joined<Row>
 pub type Ranking = ranks.Ranking
@@ -126,6 +126,8 @@ pub fn repair(targets: [List<F64>]) -> Settled fails Refusal {
   claim if succeeds { is_table(result.targets) and is_consistent(result.targets) }
   claim if succeeds { lists_changes(result.repairs, targets, result.targets) }
   claim if succeeds and agree(targets) { result.repairs.is_empty() }
+  claim succeeds == can_settle(targets, :repair)
+  claim if fails refusal { is_fault_in(refusal, targets) }
 
   settling.settle(targets, :repair)
 }

@@ -34,7 +34,8 @@ pub fn settle(requested: [List<F64>], on_contradiction: OnContradiction) -> Sett
   claim if succeeds { lists_changes(result.repairs, requested, result.targets) }
   claim if succeeds and agree(requested) { result.repairs.is_empty() }
   claim if succeeds and on_contradiction is :refuse { result.repairs.is_empty() }
-  claim if fails :contradictory(columns) { is_conflict(requested, columns) }
+  claim succeeds == can_settle(requested, on_contradiction)
+  claim if fails refusal { is_fault_in(refusal, requested) }
 
   targets = well_formed(requested)
   if is_consistent(targets) { return Settled { targets, repairs: [] } }
@@ -51,17 +52,20 @@ pub fn settle(requested: [List<F64>], on_contradiction: OnContradiction) -> Sett
 fn well_formed(requested: [List<F64>]) -> Matrix fails Refusal {
   claim if succeeds { is_table(result) and lists_changes([], requested, result) }
   claim if succeeds { identical(result, mirrored(requested)) }
+  claim succeeds == is_well_formed(requested)
+  claim if fails refusal { is_fault_in(refusal, requested) }
 
   size = requested.size
   if requested.any(row => row.size != size) { fail :wrong_shape }
   for i in 0..size {
     invariant every row in 0..i {
-      every j in row + 1..size { -1.0 <= requested[row][j] <= 1.0 }
+      is_rounding_of(requested[row][row], 1.0)
+        and every j in row + 1..size { is_target(requested[row][j], requested[j][row]) }
     }
 
     if not is_same(requested[i][i], 1.0) { fail :diagonal_not_one(i) }
     for j in i + 1..size {
-      invariant every done in i + 1..j { -1.0 <= requested[i][done] <= 1.0 }
+      invariant every done in i + 1..j { is_target(requested[i][done], requested[done][i]) }
 
       if not (-1.0 <= requested[i][j] <= 1.0) { fail :out_of_range(i, j) }
       if not is_same(requested[i][j], requested[j][i]) { fail :not_symmetric(i, j) }
@@ -242,8 +246,43 @@ spec fn Repair.is_before(self, first: Int, second: Int) -> Bool {
   @first < first or (@first == first and @second < second)
 }
 
+// The requests that have to be accepted. The limit on size, here and below, is that of any list.
+pub spec fn can_settle(requested: [List<F64>], on_contradiction: OnContradiction) -> Bool {
+  is_well_formed(requested)
+    and requested.size <= 1 << 48
+    and (on_contradiction is :repair or agree(requested))
+}
+
+spec fn is_well_formed(requested: [List<F64>]) -> Bool {
+  is_square(requested, requested.size) and every i in 0..requested.size {
+    is_rounding_of(requested[i][i], 1.0)
+      and every j in i + 1..requested.size { is_target(requested[i][j], requested[j][i]) }
+  }
+}
+
+spec fn is_target(above: F64, below: F64) -> Bool {
+  -1.0 <= above <= 1.0 and is_rounding_of(above, below)
+}
+
+// The limit is written out again, so that a slip in the code's own doesn't move it.
+spec fn is_rounding_of(a: F64, b: F64) -> Bool { (a - b).abs() <= 1e-12 }
+
+// What the refusal says about the targets is true, of the place that it names.
+pub spec fn is_fault_in(refusal: Refusal, requested: [List<F64>]) -> Bool {
+  size = requested.size
+  if not is_square(requested, size) { return refusal is :wrong_shape }
+  match refusal {
+    :diagonal_not_one(i) => 0 <= i < size and not is_rounding_of(requested[i][i], 1.0)
+    :out_of_range(i, j) => 0 <= i < j < size and not (-1.0 <= requested[i][j] <= 1.0)
+    :not_symmetric(i, j) =>
+      0 <= i < j < size and not is_rounding_of(requested[i][j], requested[j][i])
+    :contradictory(columns) => is_well_formed(requested) and is_conflict(requested, columns)
+    :wrong_shape | :uneven(_) | :unordered(_, _) => false
+  }
+}
+
 // The targets among these columns can't all hold, and without any one of them, the rest could.
-pub spec fn is_conflict(requested: [List<F64>], columns: [Int]) -> Bool {
+spec fn is_conflict(requested: [List<F64>], columns: [Int]) -> Bool {
   is_square(requested, requested.size)
     and columns.size <= requested.size <= 1 << 48
     and are_columns(columns, requested.size)
