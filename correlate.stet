@@ -3,9 +3,9 @@
 pub module
 
 import random { Rng }
-import ./src/arranging { arranged_ranks }
+import ./src/arranging { arranged_ranks, can_join, is_fault_of_join }
 import ./src/matrices { is_table }
-import ./src/ranks { centered_ranks, correlations, ranks_move_with_values }
+import ./src/ranks { can_rank, centered_ranks, correlations, has_nan_at, ranks_move_with_values }
 import ./src/refusal
 import ./src/reordering { column_of, is_reordering, keeps_values }
 import ./src/targets as settling { agree, can_settle, is_consistent, is_fault_in, lists_changes }
@@ -46,7 +46,21 @@ pub fn join<T: Ordered + Copy>(
   claim if succeeds and agree(targets) { result.repairs.is_empty() }
   claim if succeeds and on_contradiction is :refuse { result.repairs.is_empty() }
 
+  spec sizes = columns.map(column => column.size)
+  claim succeeds
+    == ((every column in columns { can_rank(column) })
+      and can_join(sizes, targets, on_contradiction))
+  claim if fails refusal {
+    match refusal {
+      :unordered(column, row) => 0 <= column < columns.size and has_nan_at(columns[column], row)
+      else => is_fault_of_join(refusal, sizes, targets)
+    }
+  }
+
+  claim if fails { identical(rng, old rng) }
+
   rankings = List.filled_by(columns.size, i => rank_column(columns[i], i))
+  prove rankings.map(ranking => ranking.size()) == sizes
   plan = arrange(rankings, targets, edit rng, on_contradiction)
   rows = plan.rows.map(positions => List.filled_by(columns.size, i => columns[i][positions[i]]))
   prove every i, column in columns { is_permutation(column_of(rows, i), column) } by {
@@ -116,6 +130,12 @@ pub fn arrange(
   claim if succeeds { lists_changes(result.repairs, targets, result.targets) }
   claim if succeeds and agree(targets) { result.repairs.is_empty() }
   claim if succeeds and on_contradiction is :refuse { result.repairs.is_empty() }
+  claim succeeds == can_join(columns.map(column => column.size()), targets, on_contradiction)
+  claim if fails refusal {
+    is_fault_of_join(refusal, columns.map(column => column.size()), targets)
+  }
+
+  claim if fails { identical(rng, old rng) }
 
   arranging.arrange(columns, targets, edit rng, on_contradiction)
 }
@@ -135,6 +155,11 @@ pub fn repair(targets: [List<F64>]) -> Settled fails Refusal {
 fn rank_column<T: Ordered>(values: [T], column: Int) -> Ranking fails Refusal {
   claim if succeeds {
     result.size() == values.size and result.ranks == centered_ranks(values)
+  }
+
+  claim succeeds == can_rank(values)
+  claim if fails refusal {
+    refusal is :unordered(at, row) and at == column and has_nan_at(values, row)
   }
 
   Ranking.of(values) catch e { fail :unordered(column, e.row) }

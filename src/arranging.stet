@@ -50,6 +50,12 @@ pub fn arrange(
   claim if succeeds { lists_changes(result.repairs, targets, result.targets) }
   claim if succeeds and agree(targets) { result.repairs.is_empty() }
   claim if succeeds and on_contradiction is :refuse { result.repairs.is_empty() }
+  claim succeeds == can_join(columns.map(column => column.size()), targets, on_contradiction)
+  claim if fails refusal {
+    is_fault_of_join(refusal, columns.map(column => column.size()), targets)
+  }
+
+  claim if fails { identical(rng, old rng) }
 
   row_count = if columns.is_empty() { 0 } else { columns[0].size() }
   if columns.find_where(column => column.size() != row_count) is some(at) { fail :uneven(at) }
@@ -63,6 +69,26 @@ pub fn arrange(
   prove arranged_ranks(columns, rows)
     == range_list(0, columns.size).map(i => columns[i].ranks_at(best.positions[i]))
   Joined { rows, achieved: best.achieved, targets: settled.targets, repairs: settled.repairs }
+}
+
+// Columns of these sizes have to be accepted, if their values can be ranked.
+pub spec fn can_join(
+  sizes: [Int],
+  targets: [List<F64>],
+  on_contradiction: OnContradiction,
+) -> Bool {
+  (every size in sizes { size == sizes[0] })
+    and targets.size == sizes.size
+    and settling.can_settle(targets, on_contradiction)
+}
+
+// What the refusal says about the columns' sizes or the targets is true.
+pub spec fn is_fault_of_join(refusal: Refusal, sizes: [Int], targets: [List<F64>]) -> Bool {
+  match refusal {
+    :uneven(at) => 0 <= at < sizes.size and sizes[at] != sizes[0]
+    :wrong_shape => not matrices.is_square(targets, sizes.size)
+    else => settling.is_fault_in(refusal, targets)
+  }
 }
 
 // Each column's ranks, in the order that these rows of positions put them.

@@ -20,6 +20,14 @@ Unordered is Shown {
   fn text(self) -> Text { "the value in row {@row} has a NaN, so it can't be ranked" }
 }
 
+pub spec fn can_rank<T: Exact + Ordered>(values: [T]) -> Bool {
+  every value in values { value == value }
+}
+
+pub spec fn has_nan_at<T: Exact + Ordered>(values: [T], row: Int) -> Bool {
+  0 <= row < values.size and values[row] != values[row]
+}
+
 spec fn centered_rank<T: Exact + Ordered>(values: [T], value: T) -> Int {
   values.count(other => other < value) - values.count(other => value < other)
 }
@@ -34,7 +42,8 @@ pub spec fn Ranking.ranks_at(self, positions: [Int]) -> List<Int> {
 }
 
 pub fn Ranking.of<T: Ordered>(values: [T]) -> Ranking fails Unordered {
-  claim fails == values.any(value => value != value)
+  claim succeeds == can_rank(values)
+  claim if fails unordered { has_nan_at(values, unordered.row) }
   claim if succeeds { result.size() == values.size }
   claim if succeeds { result.ranks == centered_ranks(values) }
 
