@@ -94,6 +94,27 @@ pub fn join_pair<A: Ordered + Copy, B: Ordered + Copy>(
     ]))
   }
 
+  claim if succeeds {
+    identical(result.targets, [[1.0, target], [target, 1.0]]) and result.repairs.is_empty()
+  }
+
+  claim succeeds
+    == (can_rank(first)
+      and can_rank(second)
+      and first.size == second.size
+      and -1.0 <= target <= 1.0)
+  claim if fails refusal {
+    match refusal {
+      :unordered(0, row) => has_nan_at(first, row)
+      :unordered(1, row) => has_nan_at(second, row)
+      :uneven(1) => first.size != second.size
+      :out_of_range(0, 1) => not (-1.0 <= target <= 1.0)
+      else => false
+    }
+  }
+
+  claim if fails { identical(rng, old rng) }
+
   rankings = [rank_column(first, 0), rank_column(second, 1)]
   plan = arrange(rankings, [[1.0, target], [target, 1.0]], edit rng)
   rows = plan.rows.map(positions => (first[positions[0]], second[positions[1]]))

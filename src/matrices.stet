@@ -28,7 +28,12 @@ pub fn unit_symmetric(size: Size, entry: fn(Int, Int) -> F64) -> Matrix {
 
 fn identity(size: Size) -> Matrix { unit_symmetric(size, (_, _) => 0.0) }
 
-pub simd fn dot(xs: [F64], ys: [F64]) -> F64 { math.dot(xs, ys) }
+pub simd fn dot(xs: [F64], ys: [F64]) -> F64 {
+  claim if xs.size == 0 { result == 0.0 }
+  claim if xs.size == 1 and xs[0].abs() <= 2.0 and ys[0].abs() <= 2.0 { result == xs[0] * ys[0] }
+
+  math.dot(xs, ys)
+}
 
 pub simd fn add_scaled(edit sums: [F64], factor: F64, xs: [F64]) {
   require sums.size == xs.size

@@ -95,10 +95,22 @@ fn is_same(a: F64, b: F64) -> Bool { (a - b).abs() <= entry_tolerance }
 // within the tolerance, exactly when adding it to the diagonal gives one with a Cholesky factor.
 // This reads nothing above the diagonal, so its answer only means something for a symmetric table.
 pub fn is_consistent(targets: Matrix) -> Bool {
+  // A single target has nothing to contradict.
+  claim if targets.size == 2 and is_table(targets) { result }
+
   var factor = Matrix()
   for i, wanted in targets {
+    invariant factor.size == i and every j, earlier in factor { earlier.size == j + 1 }
+    invariant if i == 1 and is_table(targets) { 1.0 <= factor[0][0] <= 2.0 }
+
     var row = List<F64>()
-    for j, earlier in factor { row.push((wanted[j] - dot(row, earlier[..j])) / earlier[j]) }
+    for j, earlier in factor {
+      invariant row.size == j
+      invariant if i == 1 and j == 1 and is_table(targets) { row[0].abs() <= 1.0 + 1e-12 }
+
+      row.push((wanted[j] - dot(row, earlier[..j])) / earlier[j])
+    }
+
     unexplained = wanted[i] + eigenvalue_tolerance - dot(row, row)
     if not (unexplained > 0.0) { return false }
     row.push(unexplained.sqrt())
