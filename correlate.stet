@@ -5,7 +5,10 @@ pub module
 import random { Rng }
 import ./src/arranging { arranged_ranks, can_join, is_fault_of_join }
 import ./src/matrices { is_table }
-import ./src/ranks { can_rank, centered_ranks, correlations, has_nan_at, ranks_move_with_values }
+import ./src/ranks {
+  can_rank, centered_ranks, correlations, has_nan_at, is_report, ranks_move_with_values, varies,
+  varying,
+}
 import ./src/refusal
 import ./src/reordering { column_of, is_reordering, keeps_values }
 import ./src/targets as settling { agree, can_settle, is_consistent, is_fault_in, lists_changes }
@@ -39,6 +42,10 @@ pub fn join<T: Ordered + Copy>(
       result.achieved,
       correlations(range_list(0, columns.size).map(i => centered_ranks(column_of(result.rows, i)))),
     )
+  }
+
+  claim if succeeds {
+    is_report(result.achieved, columns.map(column => varies(column)))
   }
 
   claim if succeeds { is_table(result.targets) and is_consistent(result.targets) }
@@ -75,6 +82,7 @@ pub fn join<T: Ordered + Copy>(
 
   prove range_list(0, columns.size).map(i => centered_ranks(column_of(rows, i)))
     == arranged_ranks(rankings, plan.rows)
+  prove varying(rankings) == columns.map(column => varies(column))
   Joined { rows, achieved: plan.achieved, targets: plan.targets, repairs: plan.repairs }
 }
 
@@ -94,6 +102,7 @@ pub fn join_pair<A: Ordered + Copy, B: Ordered + Copy>(
     ]))
   }
 
+  claim if succeeds { is_report(result.achieved, [varies(first), varies(second)]) }
   claim if succeeds {
     identical(result.targets, [[1.0, target], [target, 1.0]]) and result.repairs.is_empty()
   }
@@ -116,7 +125,7 @@ pub fn join_pair<A: Ordered + Copy, B: Ordered + Copy>(
   claim if fails { identical(rng, old rng) }
 
   rankings = [rank_column(first, 0), rank_column(second, 1)]
-  plan = arrange(rankings, [[1.0, target], [target, 1.0]], edit rng)
+  plan = arrange_pair(rankings, target, edit rng)
   rows = plan.rows.map(positions => (first[positions[0]], second[positions[1]]))
   proof keeps_values(rows.map(row => row.0), first, column_of(plan.rows, 0))
   proof keeps_values(rows.map(row => row.1), second, column_of(plan.rows, 1))
@@ -147,6 +156,7 @@ pub fn arrange(
     identical(result.achieved, correlations(arranged_ranks(columns, result.rows)))
   }
 
+  claim if succeeds { is_report(result.achieved, varying(columns)) }
   claim if succeeds { is_table(result.targets) and is_consistent(result.targets) }
   claim if succeeds { lists_changes(result.repairs, targets, result.targets) }
   claim if succeeds and agree(targets) { result.repairs.is_empty() }
@@ -173,11 +183,41 @@ pub fn repair(targets: [List<F64>]) -> Settled fails Refusal {
   settling.settle(targets, :repair)
 }
 
+// What `arrange` promises, in the terms of a single target.
+fn arrange_pair(columns: [Ranking], target: F64, edit rng: Rng) -> Joined<List<Int>> fails Refusal {
+  proved require columns.size == 2
+  claim if succeeds {
+    (every row in result.rows { row.size == 2 })
+      and is_reordering(column_of(result.rows, 0), columns[0].size())
+      and is_reordering(column_of(result.rows, 1), columns[1].size())
+      and identical(result.achieved, correlations(arranged_ranks(columns, result.rows)))
+      and is_report(result.achieved, varying(columns))
+  }
+
+  claim if succeeds {
+    identical(result.targets, [[1.0, target], [target, 1.0]]) and result.repairs.is_empty()
+  }
+
+  claim succeeds == (columns[0].size() == columns[1].size() and -1.0 <= target <= 1.0)
+  claim if fails refusal {
+    match refusal {
+      :uneven(1) => columns[0].size() != columns[1].size()
+      :out_of_range(0, 1) => not (-1.0 <= target <= 1.0)
+      else => false
+    }
+  }
+
+  claim if fails { identical(rng, old rng) }
+
+  arrange(columns, [[1.0, target], [target, 1.0]], edit rng)
+}
+
 fn rank_column<T: Ordered>(values: [T], column: Int) -> Ranking fails Refusal {
   claim if succeeds {
     result.size() == values.size and result.ranks == centered_ranks(values)
   }
 
+  claim if succeeds { ranks.is_spread(result.ranks) == varies(values) }
   claim succeeds == can_rank(values)
   claim if fails refusal {
     refusal is :unordered(at, row) and at == column and has_nan_at(values, row)

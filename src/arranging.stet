@@ -1,7 +1,7 @@
 // Chooses which value of each column goes in each row.
 import random { Rng }
 import ./matrices { Matrix, dot, is_table }
-import ./ranks { Ranking }
+import ./ranks { Ranking, is_report, varying }
 import ./refusal { Refusal }
 import ./reordering { column_of, is_reordering }
 import ./scores
@@ -46,6 +46,7 @@ pub fn arrange(
     identical(result.achieved, ranks.correlations(arranged_ranks(columns, result.rows)))
   }
 
+  claim if succeeds { is_report(result.achieved, varying(columns)) }
   claim if succeeds { is_table(result.targets) and is_consistent(result.targets) }
   claim if succeeds { lists_changes(result.repairs, targets, result.targets) }
   claim if succeeds and agree(targets) { result.repairs.is_empty() }
@@ -104,6 +105,7 @@ type Attempt { positions: List<List<Int>>, achieved: List<List<F64?>> }
 spec fn Attempt.is_faithful_to(self, columns: [Ranking]) -> Bool {
   @positions.size == columns.size
     and (every i, column in columns { is_reordering(@positions[i], column.size()) })
+    and is_report(@achieved, varying(columns))
     and identical(
       @achieved,
       ranks.correlations(range_list(0, columns.size).map(i => columns[i].ranks_at(@positions[i]))),
@@ -162,5 +164,11 @@ fn attempt(columns: [Ranking], independent: [List<F64>], aims: Matrix) -> Attemp
 
   moved = List.filled_by(columns.size, i => positions[i].map(at => columns[i].ranks[at]))
   prove moved == range_list(0, columns.size).map(i => columns[i].ranks_at(positions[i]))
+  prove every i, column in columns {
+    ranks.is_spread(moved[i]) == ranks.is_spread(column.ranks)
+  } by {
+    reordering.keeps_values(moved[i], column.ranks, positions[i])
+  }
+
   Attempt { positions, achieved: ranks.correlations(moved) }
 }

@@ -1,4 +1,5 @@
 // Ranks of ordered values, and the correlation between two columns' ranks.
+import math
 import ./matrices { dot }
 import ./reordering { is_reordering, keeps_values }
 
@@ -28,6 +29,10 @@ pub spec fn has_nan_at<T: Exact + Ordered>(values: [T], row: Int) -> Bool {
   0 <= row < values.size and values[row] != values[row]
 }
 
+pub spec fn varies<T: Exact + Ordered>(values: [T]) -> Bool {
+  any value in values { value != values[0] }
+}
+
 spec fn centered_rank<T: Exact + Ordered>(values: [T], value: T) -> Int {
   values.count(other => other < value) - values.count(other => value < other)
 }
@@ -46,6 +51,7 @@ pub fn Ranking.of<T: Ordered>(values: [T]) -> Ranking fails Unordered {
   claim if fails unordered { has_nan_at(values, unordered.row) }
   claim if succeeds { result.size() == values.size }
   claim if succeeds { result.ranks == centered_ranks(values) }
+  claim if succeeds { is_spread(result.ranks) == varies(values) }
 
   if values.find_where(value => value != value) is some(row) { fail Unordered { row } }
 
@@ -87,6 +93,7 @@ pub fn Ranking.of<T: Ordered>(values: [T]) -> Ranking fails Unordered {
     start = end
   }
 
+  proof spread_if_varying(values)
   Ranking { order, ranks }
 }
 
@@ -116,21 +123,82 @@ internal fn Ranking.follow(self, scores: [F64]) -> List<Int> {
 // Returns the rank correlation of each pair of columns, given their centered ranks. A column whose
 // values all tie has none with any column.
 pub fn correlations(columns: [List<Int>]) -> List<List<F64?>> {
-  floats = columns.map(ranks => ranks.map(rank => F64(rank)))
-  squares = floats.map(ranks => dot(ranks, ranks))
-  var table = List.filled(columns.size, List<F64?>.filled(columns.size, none))
-  for i in 0..columns.size {
-    for j in 0..=i {
-      if squares[i] == 0.0 or squares[j] == 0.0 { continue }
-
-      // Past some 300,000 rows the sums are rounded, which could leave this just beyond 1 or -1.
-      correlation = (dot(floats[i], floats[j]) / (squares[i] * squares[j]).sqrt()).clamp(-1.0, 1.0)
-      table[i][j] = correlation
-      table[j][i] = correlation
+  claim is_report(result, columns.map(ranks => is_spread(ranks)))
+  claim every i in 0..columns.size {
+    every j in 0..=i {
+      if result[i][j] is some(entry) { identical(entry, pearson(columns[i], columns[j])) }
     }
   }
 
-  table
+  floats = columns.map(ranks => ranks.map(rank => F64(rank)))
+  squares = floats.map(ranks => dot(ranks, ranks))
+  is_tied = columns.map(ranks => ranks.all(rank => rank == 0))
+  lower = List.filled_by(columns.size, i => List.filled_by(i + 1, j => {
+    if is_tied[i] or is_tied[j] { return none }
+
+    // Past some 300,000 rows the sums are rounded, which could leave this just beyond 1 or -1.
+    some((dot(floats[i], floats[j]) / (squares[i] * squares[j]).sqrt()).clamp(-1.0, 1.0))
+  }))
+
+  List.filled_by(columns.size, i => List.filled_by(columns.size, j => lower[max(i, j)][min(i, j)]))
+}
+
+// A symmetric table with an entry for each pair of columns, which is none unless both of them vary.
+pub spec fn is_report(table: [List<F64?>], does_vary: [Bool]) -> Bool {
+  table.size == does_vary.size
+    and (every row in table { row.size == table.size })
+    and every i in 0..table.size {
+      every j in 0..table.size {
+        identical(table[i][j], table[j][i])
+          and (table[i][j] is not none) == (does_vary[i] and does_vary[j])
+      }
+    }
+}
+
+// Some of these centered ranks aren't the middle one.
+pub spec fn is_spread(ranks: [Int]) -> Bool {
+  any rank in ranks { rank != 0 }
+}
+
+// Whether each column has two different values.
+pub spec fn varying(columns: [Ranking]) -> List<Bool> {
+  columns.map(column => is_spread(column.ranks))
+}
+
+// Pearson's formula, for columns whose mean is 0. It uses none of this package's arithmetic.
+fn pearson(first: [Int], second: [Int]) -> F64 {
+  xs = first.map(rank => F64(rank))
+  ys = second.map(rank => F64(rank))
+  (math.dot(xs, ys) / (math.dot(xs, xs) * math.dot(ys, ys)).sqrt()).clamp(-1.0, 1.0)
+}
+
+// A column has a rank other than the middle one exactly when it has two different values.
+proof fn spread_if_varying<T: Exact + Ordered>(values: [T]) {
+  require can_rank(values)
+  claim is_spread(centered_ranks(values)) == varies(values)
+
+  if varies(values) {
+    // Nothing is below the lowest value, and something is above it.
+    spec low = values[lowest(values)]
+    count_range(values, other => other < low)
+    count_range(values, other => low < other)
+    prove centered_ranks(values)[lowest(values)] < 0
+  } else {
+    prove every value in values { centered_rank(values, value) == 0 } by {
+      count_range(values, other => other < value)
+      count_range(values, other => value < other)
+    }
+  }
+}
+
+spec fn lowest<T: Exact + Ordered>(values: [T]) -> Int {
+  require values.size > 0, can_rank(values)
+  claim 0 <= result < values.size and every value in values { not (value < values[result]) }
+
+  last = values.size - 1
+  if last == 0 { return 0 }
+  earlier = lowest(values[..last])
+  if values[last] < values[earlier] { last } else { earlier }
 }
 
 // The values that tie with `value` are those from `start` to `end`.

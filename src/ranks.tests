@@ -42,6 +42,16 @@ test "correlations match the textbook definition" (rows: List<(Few, i16)>) {
   expect plain.agree(table[0][0], plain.spearman(xs, xs))
 }
 
+// Ranks this large stand in for a column so long that its sums are rounded.
+test "rounding never takes a correlation past 1 or -1" (ranks: List<i32>) {
+  xs = ranks.map(rank => Int(rank)) + [1_000_000_007]
+  table = correlations([xs, xs.map(rank => 3 * rank), xs.map(rank => -7 * rank)])
+  for i, row in table {
+    expect row[i] == 1.0
+    expect row.all(entry => entry is some(value) and 0.999 < value.abs() <= 1.0)
+  }
+}
+
 test "values follow the order of their scores" {
   expect Ranking.of(["b", "c", "a"]).follow([0.5, -2.0, -0.1]) == [1, 2, 0]
 }
