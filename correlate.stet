@@ -65,6 +65,7 @@ pub fn join<T: Ordered + Copy>(
   }
 
   claim if fails { identical(rng, old rng) }
+  claim terminates
 
   rankings = List.filled_by(columns.size, i => rank_column(columns[i], i))
   prove rankings.map(ranking => ranking.size()) == sizes
@@ -123,6 +124,7 @@ pub fn join_pair<A: Ordered + Copy, B: Ordered + Copy>(
   }
 
   claim if fails { identical(rng, old rng) }
+  claim terminates
 
   rankings = [rank_column(first, 0), rank_column(second, 1)]
   plan = arrange_pair(rankings, target, edit rng)
@@ -167,6 +169,7 @@ pub fn arrange(
   }
 
   claim if fails { identical(rng, old rng) }
+  claim terminates
 
   arranging.arrange(columns, targets, edit rng, on_contradiction)
 }
@@ -179,6 +182,7 @@ pub fn repair(targets: [List<F64>]) -> Settled fails Refusal {
   claim if succeeds and agree(targets) { result.repairs.is_empty() }
   claim succeeds == can_settle(targets, :repair)
   claim if fails refusal { is_fault_in(refusal, targets) }
+  claim terminates
 
   settling.settle(targets, :repair)
 }

@@ -60,6 +60,18 @@ test "columns keep their values, and the report describes the rows" (
   expect repair(targets) == Settled { targets: result.targets, repairs: result.repairs }
 }
 
+test "awkward targets are repaired and joined without a panic" (
+  column_count: plain.Width,
+  row_count: RowCount,
+  seed: u32,
+) {
+  columns = counting(column_count, row_count)
+  expect_faithful(
+    columns,
+    joined(columns, plain.awkward_targets(column_count, seed), seed, :repair),
+  )
+}
+
 test "text and tuples can be joined" {
   words: List<List<Text>> = [["pear", "fig", "fig", "apple"], ["S", "M", "L", ""]]
   expect_faithful(words, joined(words, plain.all_pairs(2, 0.5)))

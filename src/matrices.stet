@@ -96,10 +96,20 @@ fn Tridiagonal.of(matrix: Matrix) -> Tridiagonal {
   Tridiagonal { diagonal: List.filled_by(size, i => rest[i][i]), beside, basis }
 }
 
+// LAPACK's limit. It's shared by all the eigenvalues, since a hard one makes the next ones easier.
+const max_steps_per_eigenvalue = 30
+
 // The QR algorithm, which settles the eigenvalues from last to first in two or three steps each.
 fn Tridiagonal.diagonalize(edit self) {
+  claim terminates
+
+  var steps_left = max_steps_per_eigenvalue * @diagonal.size
   for last in reverse 1..@diagonal.size {
     while not @splits_after(last - 1) {
+      decreases steps_left
+
+      if steps_left <= 0 { panic("the eigenvalues didn't settle") }
+      steps_left -= 1
       var first = last - 1
       while first > 0 and not @splits_after(first - 1) { first -= 1 }
       @qr_step(first, last)

@@ -1,3 +1,5 @@
+import sim
+import tasks
 import ./plain
 
 test "the eigenvalues of a known matrix are found" {
@@ -25,4 +27,18 @@ test "squaring the eigenvalues squares the matrix" (
 test "repeated eigenvalues and tiny entries are no trouble" {
   entry = each(0.0, 1.0, -1.0, 1e-300, 1e-160, 1e-17, 1e-9)
   expect_decomposes(plain.all_pairs(each(0, 1, 2, 40), entry))
+}
+
+test "awkward entries settle within the limit on steps" (size: plain.Width, seed: u32) {
+  expect_decomposes(plain.awkward_targets(size, seed))
+}
+
+// No request gets a NaN this far, but a bug could, and it used to loop forever.
+test "eigenvalues that can't settle end in a panic" {
+  sim.allow_panics(1)
+  matrix = plain.all_pairs(3, F64.nan())
+  expect tasks.isolated(() => map_eigenvalues(matrix, value => value)) fails tasks.StopReport {
+    reason: :panic,
+    ..,
+  }
 }

@@ -1,4 +1,5 @@
 // Slow versions for the tests to compare with, which share no code with the package.
+import random
 
 // Ranks count from 1, and ties share the mean of theirs.
 pub fn average_ranks<T: Ordered>(values: [T]) -> List<F64> {
@@ -35,6 +36,28 @@ pub fn targets_from(size: Size, entries: [Tenths]) -> List<List<F64>> {
     if entries.is_empty() { return 0.0 }
     F64(entries[(high * (high - 1) / 2 + low) % entries.size]) / 10.0
   })
+}
+
+// Makes a well-formed table whose entries are hard on arithmetic: tiny, or a hair from 1, from -1
+// or from the edge of what's possible. Each table mixes two such kinds.
+pub fn awkward_targets(size: Size, seed: u32) -> List<List<F64>> {
+  var rng = random.new(seed)
+  kinds = [rng.below(7), rng.below(7)]
+  drawn = List.filled_by(size, _ => List.filled_by(size, _ => {
+    sign = F64(2 * rng.below(2) - 1)
+    hair = 10.0.pow(-1.0 - 17.0 * rng.float())
+    match kinds[rng.below(2)] {
+      0 => 0.0
+      1 => sign
+      2 => sign * hair
+      3 => sign * hair.powi(18)
+      4 => sign * (1.0 - hair)
+      5 => 1.0 - hair
+      else => -1.0 / F64(max(size - 1, 2)) + sign * hair
+    }
+  }))
+
+  table_of(size, (low, high) => drawn[low][high])
 }
 
 pub fn all_pairs(size: Size, target: F64) -> List<List<F64>> { table_of(size, (_, _) => target) }
