@@ -68,6 +68,8 @@ pub fn table_of(size: Size, target: fn(Int, Int) -> F64) -> List<List<F64>> {
   })
 }
 
+pub fn dot(xs: [F64], ys: [F64]) -> F64 { List.filled_by(xs.size, i => xs[i] * ys[i]).sum() }
+
 // The square root of the sum of the entries' squared differences.
 pub fn distance(a: [List<F64>], b: [List<F64>]) -> F64 {
   var sum = 0.0
@@ -76,4 +78,28 @@ pub fn distance(a: [List<F64>], b: [List<F64>]) -> F64 {
   }
 
   sum.sqrt()
+}
+
+// Jacobi's method, which turns each pair of axes until the entry between them is zero.
+pub fn lowest_eigenvalue(symmetric: [List<F64>]) -> F64 {
+  var rows = copy symmetric
+  for _ in 0..12 {
+    for p in 0..rows.size {
+      for q in p + 1..rows.size {
+        if rows[p][q] == 0.0 { continue }
+        angle = (2.0 * rows[p][q] / (rows[p][p] - rows[q][q])).atan() / 2.0
+        (cos, sin) = (angle.cos(), angle.sin())
+        for edit row in rows {
+          (row[p], row[q]) = (cos * row[p] + sin * row[q], cos * row[q] - sin * row[p])
+        }
+
+        for at in 0..rows.size {
+          (x, y) = (rows[p][at], rows[q][at])
+          (rows[p][at], rows[q][at]) = (cos * x + sin * y, cos * y - sin * x)
+        }
+      }
+    }
+  }
+
+  List.filled_by(rows.size, i => rows[i][i]).min() else F64.infinity()
 }

@@ -78,6 +78,11 @@ fn well_formed(requested: [List<F64>]) -> Matrix fails Refusal {
 fn mirrored(requested: [List<F64>]) -> Matrix {
   proved require is_square(requested, requested.size)
   claim never panics
+  claim is_square(result, requested.size) and every i in 0..result.size {
+    result[i][i] == 1.0 and every j in i + 1..result.size {
+      identical(result[i][j], requested[i][j]) and identical(result[j][i], requested[i][j])
+    }
+  }
 
   matrices.unit_symmetric(requested.size, (i, j) => requested[i][j])
 }
@@ -175,6 +180,12 @@ fn agree_among(requested: [List<F64>], columns: [Int]) -> Bool {
 fn among(requested: [List<F64>], columns: [Int]) -> Matrix {
   proved require is_square(requested, requested.size), are_columns(columns, requested.size)
   claim never panics
+  claim is_square(result, columns.size) and every i in 0..result.size {
+    result[i][i] == 1.0 and every j in i + 1..result.size {
+      identical(result[i][j], requested[columns[i]][columns[j]])
+        and identical(result[j][i], result[i][j])
+    }
+  }
 
   matrices.unit_symmetric(columns.size, (i, j) => requested[columns[i]][columns[j]])
 }

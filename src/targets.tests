@@ -1,3 +1,4 @@
+import random
 import ./plain
 
 fn three(ab: F64, ac: F64, bc: F64) -> Matrix { [[1.0, ab, ac], [ab, 1.0, bc], [ac, bc, 1.0]] }
@@ -42,6 +43,40 @@ test "three targets contradict exactly when their determinant is negative" {
       }
     }
   }
+}
+
+// With each pair's target at t, the lowest eigenvalue is 1 + (size - 1) * t.
+test "the line is drawn at an eigenvalue of -1e-8, whatever the size" {
+  size = each(3, 4, 10, 50)
+  expect is_consistent(plain.all_pairs(size, (-1.0 - 0.99e-8) / F64(size - 1)))
+  expect not is_consistent(plain.all_pairs(size, (-1.0 - 1.01e-8) / F64(size - 1)))
+}
+
+test "targets contradict exactly when a plain search finds a negative eigenvalue" (
+  size: plain.Width,
+  entries: List<plain.Tenths>,
+  seed: u32,
+) {
+  for targets in [plain.targets_from(size, entries), plain.awkward_targets(size, seed)] {
+    // Within rounding of the line, either answer is right.
+    margin = plain.lowest_eigenvalue(targets) + 1e-8
+    expect is_consistent(targets) == (margin > 0.0) or margin.abs() < 1e-13
+  }
+}
+
+// With so few rows, most of these tables are at the very edge of what's possible.
+test "the correlations that real columns have are never called a contradiction" (
+  size: plain.Width,
+  seed: u32,
+) {
+  var rng = random.new(seed)
+  row_count = 2 + rng.below(8)
+  columns = List.filled_by(size, _ => List.filled_by(row_count, _ => rng.below(4)))
+  measured = plain.table_of(size, (i, j) => {
+    (plain.spearman(columns[i], columns[j]) else 0.0).clamp(-1.0, 1.0)
+  })
+
+  expect usable(measured) == measured
 }
 
 test "a refusal names only the columns that are at fault" {
@@ -131,4 +166,23 @@ test "no consistent table is nearer than the repair" (
   rival = settle(plain.targets_from(size, rival_entries), :repair).targets
   stepped = plain.table_of(size, (i, j) => 0.999 * repaired[i][j] + 0.001 * rival[i][j])
   expect plain.distance(requested, repaired) <= plain.distance(requested, stepped) + 1e-10
+}
+
+// Higham's theorem 2.4: a correlation matrix is the nearest exactly when the change that led to it,
+// given the right diagonal, has no negative eigenvalue and gives zero when multiplied by it.
+test "a repair meets the exact conditions for being the nearest" (
+  size: plain.Width,
+  entries: List<plain.Tenths>,
+  seed: u32,
+) {
+  for requested in [plain.targets_from(size, entries), plain.awkward_targets(size, seed)] {
+    repaired = settle(requested, :repair).targets
+    var change =
+      List.filled_by(size, i => { List.filled_by(size, j => repaired[i][j] - requested[i][j]) })
+
+    for i, edit row in change { row[i] = -plain.dot(row, repaired[i]) }
+    expect plain.lowest_eigenvalue(repaired) > -1.001e-8
+    expect plain.lowest_eigenvalue(change) > -1e-7
+    expect change.all(row => repaired.all(column => plain.dot(row, column).abs() < 1e-7))
+  }
 }
