@@ -1,4 +1,5 @@
 // Rearranges independently drawn columns so that they rise and fall together as requested.
+// Each call says `uses nothing`, so no clock or other source of chance can affect its answer.
 
 pub module
 
@@ -28,7 +29,7 @@ pub fn join<T: Ordered + Copy>(
   targets: [List<F64>],
   edit rng: Rng,
   on_contradiction: OnContradiction = :refuse,
-) -> Joined<List<T>> fails Refusal {
+) -> Joined<List<T>> fails Refusal uses nothing {
   claim if succeeds {
     every row in result.rows { row.size == columns.size }
   }
@@ -93,7 +94,7 @@ pub fn join_pair<A: Ordered + Copy, B: Ordered + Copy>(
   second: [B],
   target: F64,
   edit rng: Rng,
-) -> Joined<(A, B)> fails Refusal {
+) -> Joined<(A, B)> fails Refusal uses nothing {
   claim if succeeds { is_permutation(result.rows.map(row => row.0), first) }
   claim if succeeds { is_permutation(result.rows.map(row => row.1), second) }
   claim if succeeds {
@@ -145,7 +146,7 @@ pub fn arrange(
   targets: [List<F64>],
   edit rng: Rng,
   on_contradiction: OnContradiction = :refuse,
-) -> Joined<List<Int>> fails Refusal {
+) -> Joined<List<Int>> fails Refusal uses nothing {
   claim if succeeds {
     every row in result.rows { row.size == columns.size }
   }
@@ -176,7 +177,7 @@ pub fn arrange(
 
 // Returns the nearest targets that don't contradict one another, and lists each one that changed.
 // Targets that already agree come back as they are.
-pub fn repair(targets: [List<F64>]) -> Settled fails Refusal {
+pub fn repair(targets: [List<F64>]) -> Settled fails Refusal uses nothing {
   claim if succeeds { is_table(result.targets) and is_consistent(result.targets) }
   claim if succeeds { lists_changes(result.repairs, targets, result.targets) }
   claim if succeeds and agree(targets) { result.repairs.is_empty() }

@@ -161,6 +161,30 @@ test "the random numbers decide the rows" {
   expect joined(columns, targets, 7).rows.sorted() != joined(columns, targets, 8).rows.sorted()
 }
 
+test "a second join from the same generator gets new rows" {
+  (columns, targets) = (counting(2, 50), plain.all_pairs(2, 0.5))
+  var rng = random.new(7)
+  first = join(columns, targets, edit rng)
+  expect join(columns, targets, edit rng).rows.sorted() != first.rows.sorted()
+}
+
+test "the three ways to join give the same rows from the same seed" (
+  pairs: List<(plain.Tenths, Text)>,
+  tenths: plain.Tenths,
+  seed: u32,
+) {
+  columns = [pairs.map(pair => "{pair.0}"), pairs.map(pair => pair.1)]
+  target = F64(tenths) / 10.0
+  rows = joined(columns, plain.all_pairs(2, target), seed).rows.map(row => (row[0], row[1]))
+
+  var rng = random.new(seed)
+  expect join_pair(columns[0], columns[1], target, edit rng).rows == rows
+
+  rng = random.new(seed)
+  plan = arrange(columns.map(column => Ranking.of(column)), plain.all_pairs(2, target), edit rng)
+  expect plan.rows.map(at => (columns[0][at[0]], columns[1][at[1]])) == rows
+}
+
 test "sorted input doesn't come back sorted" {
   rows = joined(counting(2, 1000), plain.all_pairs(2, 0.9)).rows
   column = each(0, 1)
@@ -187,6 +211,23 @@ test "a pair is refused for the same reasons as a table" {
   expect join_pair([1, 2], ["a"], 0.5, edit rng) fails :uneven(1)
   expect join_pair([1, 2], [1.0, F64.nan()], 0.5, edit rng) fails :unordered(1, 1)
   expect join_pair([1, 2], [3, 4], each(1.5, F64.nan()), edit rng) fails :out_of_range(0, 1)
+}
+
+test "each message names the place that it's about" {
+  cases: List<(Refusal, Text)> = [
+    (:unordered(1, 2), "column 1 has a NaN in row 2, so it can't be ranked"),
+    (:uneven(1), "column 1 doesn't have as many values as column 0"),
+    (:wrong_shape, "the targets need one row and one column for each column of values"),
+    (:out_of_range(1, 2), "the target for columns 1 and 2 isn't a number from -1 to 1"),
+    (:diagonal_not_one(1), "the target for column 1 with itself isn't 1"),
+    (:not_symmetric(1, 2), "columns 1 and 2 have two different targets"),
+    (:contradictory([0, 2, 3]), "the targets among columns [0, 2, 3] contradict one another"),
+  ]
+
+  for (reason, message) in cases { expect "{reason}" == message }
+  expect "{Unordered { row: 2 }}" == "the value in row 2 has a NaN, so it can't be ranked"
+  change = Repair { first: 1, second: 2, requested: -0.9, repaired: -0.5 }
+  expect "{change}" == "the target for columns 1 and 2 was changed from -0.9 to -0.5"
 }
 
 data Version { major: Int, minor: Int }
