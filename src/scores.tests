@@ -9,6 +9,13 @@ test "mixed scores have the correlations that were asked for" (seed: u32) {
   }
 }
 
+// Among a million rows, scores that differed by 1e-8 would put some in a different order.
+test "perfectly correlated columns get the same weights, but for rounding" {
+  other = F64(each(-9..=9)) / 10.0
+  weights = weights_for([[1.0, 1.0, other], [1.0, 1.0, other], [other, other, 1.0]])
+  for at in 0..3 { expect weights[0][at].is_near(weights[1][at], 1e-14) }
+}
+
 test "scores need a slightly stronger correlation than their ranks do" {
   expect correlation_for(0.5).round_to(4) == 0.5176
   expect correlation_for(0.0) == 0.0 and correlation_for(-1.0).round_to(15) == -1.0

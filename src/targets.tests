@@ -132,6 +132,15 @@ test "a repair leaves alone the targets that have no part in the contradiction" 
     == [(1, 3, -0.5), (1, 4, -0.5), (3, 4, -0.5)]
 }
 
+test "a slight contradiction gets a slight repair, and no other target is touched" {
+  targets = plain.table_of(6, (i, j) => {
+    if i % 2 != j % 2 { 0.0 } else if i % 2 == 0 { 0.3 } else { -0.5000001 }
+  })
+
+  expect settle(targets, :repair).repairs.map(r => (r.first, r.second, r.repaired.round_to(9)))
+    == [(1, 3, -0.5), (1, 5, -0.5), (3, 5, -0.5)]
+}
+
 test "tiny changes are made and listed when together they're needed" {
   repaired = settle(plain.all_pairs(41, -0.025 - 8e-10), :repair)
   expect repaired.repairs.size == 41 * 40 / 2 and is_consistent(repaired.targets)
