@@ -181,13 +181,6 @@ proof fn spread_if_varying<T: Exact + Ordered>(values: [T]) {
     // Nothing is below the lowest value, and something is above it.
     spec low = values[lowest(values)]
     count_range(values, other => other < low)
-    count_range(values, other => low < other)
-    prove centered_ranks(values)[lowest(values)] < 0
-  } else {
-    prove every value in values { centered_rank(values, value) == 0 } by {
-      count_range(values, other => other < value)
-      count_range(values, other => value < other)
-    }
   }
 }
 

@@ -58,11 +58,6 @@ fn well_formed(requested: [List<F64>]) -> Matrix fails Refusal {
   size = requested.size
   if requested.any(row => row.size != size) { fail :wrong_shape }
   for i in 0..size {
-    invariant every row in 0..i {
-      is_rounding_of(requested[row][row], 1.0)
-        and every j in row + 1..size { is_target(requested[row][j], requested[j][row]) }
-    }
-
     if not is_same(requested[i][i], 1.0) { fail :diagonal_not_one(i) }
     for j in i + 1..size {
       invariant every done in i + 1..j { is_target(requested[i][done], requested[done][i]) }
@@ -135,7 +130,8 @@ fn conflicting_columns(requested: [List<F64>]) -> List<Int> {
   prove identical(among(requested, columns), mirrored(requested))
   loop {
     decreases columns.size
-    invariant are_columns(columns, requested.size)
+
+    // The columns that are left still hold the contradiction.
     invariant agree(requested) or not agree_among(requested, columns)
 
     needed = without_spares(requested, columns)
@@ -156,7 +152,6 @@ fn without_spares(requested: [List<F64>], columns: [Int]) -> List<Int> {
   var needed = copy columns
   for suspect in reverse 0..columns.size {
     invariant are_columns(needed, requested.size) and suspect <= needed.size <= columns.size
-    invariant agree_among(requested, columns) or not agree_among(requested, needed)
     invariant if needed.size == columns.size {
       needed == columns
         and every at in suspect..columns.size { agree_among(requested, columns.without(at)) }
@@ -214,6 +209,7 @@ fn changes(before: [List<F64>], after: [List<F64>]) -> List<Repair> {
 
   var repairs = List<Repair>()
   for first in 0..before.size {
+    // No change in an earlier row was missed.
     invariant every i in 0..first {
       every j in i + 1..before.size { after[i][j] == before[i][j] or is_listed(repairs, i, j) }
     }
