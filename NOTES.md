@@ -16,7 +16,8 @@
 - Targets contradict when their table has an eigenvalue below -1e-8. So 1, -1, and -0.5 among three columns are all allowed.
 - A table may be off by 1e-12 in its symmetry and its diagonal. The entry above the diagonal is used, and that isn't listed as a repair.
 - A target outside -1 to 1 is refused even when a repair is asked for.
-- A refusal names a set of columns from which none can be spared. There may be other such sets.
+- A refusal for a contradiction names a set of columns, from the lowest up, from which none can be spared. There may be other such sets.
+- A request with several faults is refused for just one of them.
 - A repair weighs all targets equally, so it may change a 0, a 1 or a -1. It lists each pair once, with the lower column first.
 - No columns, empty columns and constant columns are accepted.
 - 0.0 and -0.0 tie, and each keeps its sign. Infinities are ordinary values.

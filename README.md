@@ -54,12 +54,36 @@ It corrects its aim over up to 30 passes, and keeps the closest. With a thousand
 A million rows of ten columns take about 3 seconds, or several times that if the targets can't be met. Repairing the targets for 300 columns takes up to about 2 seconds.
 
 ## What's proved
-These hold whenever a call returns. They're proved for `join` on Int and F64 columns, and `join_pair` on an F64 and an Int column. Other types run the same code, and are tested.
+The proofs cover `arrange`, `repair`, `join` and `Ranking.of` on Int and F64 columns, and `join_pair` on an F64 and an Int column. Other types run the same code, and are tested.
 
+Every call ends, and uses no clock or random numbers but the generator that it's given. The rest holds for every call that doesn't panic.
+
+**The rows**
 - Each returned column is an exact rearrangement of its input. `arrange` uses each position once.
-- The reported correlations are computed from the ranks of the returned rows, with ties sharing theirs. The formula that turns ranks into a correlation is only tested, against the textbook one.
-- Every pair whose returned target differs from the requested one is listed, with both values, and no other pair is. None differs unless a repair was asked for.
 
-The returned targets, repaired or not, are checked for contradictions on every call.
+**The achieved correlations**
+- They form a symmetric table with a row for each column. An entry is none exactly when one of its two columns has fewer than two different values.
+- Every other entry is Pearson's formula, in floating point, on the ranks of those two returned columns, with ties sharing theirs.
 
-Only tested: that this check is right, that good input is accepted, that a repair is the nearest and leaves agreeing targets alone, how close the correlations come, and that a seed repeats its rows.
+**The targets**
+- The returned table is symmetric, with ones on its diagonal and a number from -1 to 1 everywhere else.
+- Every pair whose returned target differs from the one requested above the diagonal is listed once, with both values, and no other pair is.
+- None differs unless a repair was asked for and the request failed the check for contradictions.
+- `join_pair` uses its target as given, and accepts any from -1 to 1.
+
+**Refusals**
+- A call is refused exactly when a value has a NaN, the columns' lengths differ, the table is malformed, or it fails the check for contradictions and no repair was asked for.
+- What a refusal says is true of the place that it names. The columns named for a contradiction fail the check together, and pass it without any one of them.
+- A refused call leaves the generator as it was.
+
+## What's checked on every call
+- The returned targets, repaired or not, pass the check for contradictions. A repair that didn't would panic.
+- The search for eigenvalues panics if it takes more than 30 steps for each column, and a repair panics if it produces a NaN.
+
+## What's only tested
+- That the check for contradictions is right, which the proofs above take on trust. It's compared with determinants, with a separate search for eigenvalues, and with the correlations of real columns.
+- That a repair is the nearest, against Higham's examples and his conditions for it, and that it leaves alone the targets that have no part in the contradiction.
+- How close the correlations come to their targets, and that the rows are in random order.
+- That rounding keeps a reported correlation from -1 to 1, and close to the textbook's.
+- That a seed repeats its rows, and the wording of the messages.
+- That no input causes a panic. The tests include tables with tiny entries, and ones at the edge of what's possible.
