@@ -128,6 +128,13 @@ test "a constant column has no correlation, and doesn't disturb the others" {
   expect achieved[0][1] is some(correlation) and correlation.is_near(-0.6, 0.001)
 }
 
+test "a constant column's targets don't hold two yes-or-no columns back from theirs" {
+  rare = List.filled_by(2000, row => Int(row % 20 == 0))
+  targets: List<List<F64>> = [[1.0, 0.5, 0.5], [0.5, 1.0, -0.5], [0.5, -0.5, 1.0]]
+  achieved = joined([rare, rare, List.filled(2000, 7)], targets, each(0..3)).achieved
+  expect achieved[0][1] is some(correlation) and correlation.is_near(0.5, 0.02)
+}
+
 test "targets of 1 and -1 are met exactly" {
   targets: List<List<F64>> = [
     [1.0, 1.0, -1.0, 0.4],
