@@ -135,6 +135,27 @@ test "a constant column's targets don't hold two yes-or-no columns back from the
   expect achieved[0][1] is some(correlation) and correlation.is_near(0.5, 0.02)
 }
 
+test "the targets of constant columns make no difference to the rows" (
+  column_count: plain.Width,
+  row_count: RowCount,
+  entries: List<plain.Tenths>,
+  seed: u32,
+) {
+  var rng = random.new(seed)
+  columns = List.filled_by(column_count, _ => {
+    variety = 1 << rng.below(4)
+    List.filled_by(row_count, _ => rng.below(variety))
+  })
+
+  is_constant = columns.map(column => column.all(value => value == column[0]))
+  targets = repair(plain.targets_from(column_count, entries)).targets
+  blanked = plain.table_of(column_count, (i, j) => {
+    if is_constant[i] or is_constant[j] { 0.0 } else { targets[i][j] }
+  })
+
+  expect joined(columns, targets, seed).rows == joined(columns, blanked, seed).rows
+}
+
 test "targets of 1 and -1 are met exactly" {
   targets: List<List<F64>> = [
     [1.0, 1.0, -1.0, 0.4],
