@@ -20,5 +20,6 @@
 - A request with several faults is refused for just one of them.
 - A repair weighs all targets equally, so it may change a 0, a 1 or a -1. It lists each pair once, with the lower column first.
 - No columns, empty columns and constant columns are accepted.
+- A constant column's targets are checked and repaired with the rest, but have no other effect on the rows.
 - 0.0 and -0.0 tie, and each keeps its sign. Infinities are ordinary values.
 - A seed gives the same rows within one release of Stet, whose normal draws may change in their last digits between releases.

@@ -118,7 +118,7 @@ fn closest_attempt(columns: [Ranking], independent: [List<F64>], targets: Matrix
   claim result.is_faithful_to(columns)
 
   size = columns.size
-  var aims = matrices.unit_symmetric(size, (i, j) => scores.correlation_for(targets[i][j]))
+  var aims = first_aims(columns, targets)
   var best = attempt(columns, independent, aims)
   var misses = best.misses(targets), least_error = squared_error(misses)
   var idle_passes = 0, step = 1.0
@@ -143,6 +143,15 @@ fn closest_attempt(columns: [Ranking], independent: [List<F64>], targets: Matrix
   }
 
   best
+}
+
+// A constant column has no correlation to achieve. Aiming for its targets would only limit how
+// strongly the other columns' scores can be correlated.
+fn first_aims(columns: [Ranking], targets: Matrix) -> Matrix {
+  is_constant = columns.map(column => column.ranks.all(rank => rank == 0))
+  matrices.unit_symmetric(columns.size, (i, j) => {
+    if is_constant[i] or is_constant[j] { 0.0 } else { scores.correlation_for(targets[i][j]) }
+  })
 }
 
 // How far each correlation is below its target. Where there's none, no arrangement would do better.
