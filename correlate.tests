@@ -103,6 +103,13 @@ test "columns with a rare value meet their targets" {
   expect largest_miss(joined(columns, plain.all_pairs(3, 0.5), each(0..50))) < 0.02
 }
 
+// The most that these two columns can have is 0.0547.
+test "a value that comes once in a thousand rows meets a target that's within its reach" {
+  rare = List.filled_by(30_000, row => Int(row % 1000 == 0))
+  prices = List.filled_by(30_000, row => row)
+  expect largest_miss(joined([rare, prices], plain.all_pairs(2, 0.05), each(0..3))) < 0.002
+}
+
 // Normal scores can't quite reach targets at the edge of what's possible. The worst of 60,000 such
 // tables missed by 0.033.
 test "any targets, once repaired, are nearly met" (
