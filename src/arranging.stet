@@ -13,8 +13,10 @@ const close_enough = 0.0005
 const max_passes = 30
 const max_idle_passes = 8
 
-// What's left of the step between passes each time that it overshoots.
-const damping = 0.7
+// What a pair's step is multiplied by when it overshoots, and when it falls well short. Their
+// product is below 1, so a step that does each in turn dies down.
+const damping = 0.6
+const growth = 1.3
 
 pub data Joined<Row> {
   // In random order, so the first few are a fair sample of the whole.
@@ -121,19 +123,20 @@ fn closest_attempt(columns: [Ranking], independent: [List<F64>], targets: Matrix
   var aims = first_aims(columns, targets)
   var best = attempt(columns, independent, aims)
   var misses = best.misses(targets), least_error = squared_error(misses)
-  var idle_passes = 0, step = 1.0
+  var idle_passes = 0, steps = List.filled(size, List.filled(size, 1.0))
   for _ in 1..max_passes {
     is_close = misses.all(row => row.all(miss => miss.abs() <= close_enough))
     if is_close or idle_passes == max_idle_passes { break }
 
     // No scores can be more than perfectly correlated.
-    aims =
-      matrices.unit_symmetric(size, (i, j) => (aims[i][j] + step * misses[i][j]).clamp(-1.0, 1.0))
+    aims = matrices.unit_symmetric(size, (i, j) => {
+      (aims[i][j] + steps[i][j] * misses[i][j]).clamp(-1.0, 1.0)
+    })
+
     next = attempt(columns, independent, aims)
     previous = replace(edit misses, next.misses(targets))
-
-    // Misses that turn around mean that the step overshot, as it does when a value is rare.
-    if dot(previous.flatten(), misses.flatten()) < 0.0 { step *= damping }
+    steps =
+      matrices.unit_symmetric(size, (i, j) => next_step(steps[i][j], previous[i][j], misses[i][j]))
     error = squared_error(misses)
     if error < least_error {
       (best, least_error, idle_passes) = (next, error, 0)
@@ -143,6 +146,14 @@ fn closest_attempt(columns: [Ranking], independent: [List<F64>], targets: Matrix
   }
 
   best
+}
+
+// A pair's step is how far its aim moves for each unit of its miss. Each pair needs its own: a rare
+// value's correlation barely follows its aim if the other column has no ties, and can outrun it if
+// the other is rare too.
+fn next_step(step: F64, previous_miss: F64, miss: F64) -> F64 {
+  if previous_miss * miss < 0.0 { return step * damping }
+  if miss.abs() > previous_miss.abs() / 2.0 { step * growth } else { step }
 }
 
 // A constant column has no correlation to achieve. Aiming for its targets would only limit how
