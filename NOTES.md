@@ -2,6 +2,9 @@
 
 ## Open questions
 - **Is a target that ties put out of reach a contradiction?** A column that is "yes" one time in twenty can't have a rank correlation of 0.9 with a price. We say no: a contradiction is among the targets alone. Such a target is approached, and the achieved correlations show the gap.
+- **May such a target pull the others off?** We keep the rows with the least squared error over all pairs, so it does. Ask for 0.5 between that yes-or-no column and each of price and demand, and -0.5 between price and demand, and the last comes out near -0.37. The alternative is to meet the reachable targets first, and miss the others by more.
+- **Is it enough to come as close as normal scores can?** Rule 5 falls short at the edge of what's possible, whatever the number of rows. Three yes-or-no columns of which exactly one is "yes" have correlations of -0.5, and asking for those gives about -0.3. We keep to Iman-Conover and report the miss. The alternatives are to swap values afterward, which would also help when rows are few, or to fail on a large miss.
+- **Should `arrange` place tied values at random?** It places them as if the earlier ones were smaller, which no one can see in the values. But a caller who ranks customers by tier, and looks up whole customers, finds the order of her list correlated with the other columns. The alternative is to shuffle ties, which changes every seed's positions.
 - **Must the scores be the classic ones?** Iman and Conover shuffle normal quantiles and make one pass. We draw normal scores, since short shuffles are often collinear, and make several passes, since one falls well short on tied columns. So the rows won't match another program's.
 
 ## Rules that must always hold
@@ -19,6 +22,7 @@
 - A refusal for a contradiction names a set of columns, from the lowest up, from which none can be spared. There may be other such sets.
 - A request with several faults is refused for just one of them.
 - A repair weighs all targets equally, so it may change a 0, a 1 or a -1. It lists each pair once, with the lower column first.
+- A repair's search stops after 10,000 steps. Its targets would then agree, but might not be the nearest. No table is known to need that many.
 - No columns, empty columns and constant columns are accepted.
 - A constant column's targets are checked and repaired with the rest, but have no other effect on the rows.
 - 0.0 and -0.0 tie, and each keeps its sign. Infinities are ordinary values.

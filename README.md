@@ -26,6 +26,8 @@ fn main() {
 | `arrange(rankings, targets, edit rng)` | Joins any number of columns of different types, each given as `Ranking.of(values)`. Each row lists the positions of its values. demo/main.stet builds records from them. |
 | `repair(targets)` | Returns the nearest `targets` that agree, and the `repairs`, without joining anything. |
 
+`arrange` takes tied values to be interchangeable, and places them as if the earlier ones were smaller. So if you use its positions to look up more than the values that you ranked, shuffle that column first.
+
 `targets[i][j]` is the rank (Spearman) correlation wanted between columns i and j, so the table is symmetric, with ones on its diagonal. A join returns:
 
 - `rows`, in random order.
@@ -45,13 +47,15 @@ for change in repaired.repairs { Console.print("{change}") }  // Each -0.9 becom
 Columns of unequal length, a NaN and a malformed table are always refused. src/refusal.stet lists the cases.
 
 ## How close it gets
-It corrects its aim over up to 30 passes, and keeps the closest. With a thousand rows, most targets are met to within 0.001. Look at `achieved`, since a miss isn't a failure, and it's larger in these cases:
+It corrects its aim over up to 30 passes, and keeps the closest by least squares. With a thousand rows and no ties, most targets are met to within 0.001. Look at `achieved`, since a miss isn't a failure, and it's larger in these cases:
 
-- There are few rows, or more columns than rows.
-- The targets are at the edge of what's possible, as repaired ones always are. They miss by 0.02 to 0.03, or by 0.1 or so with a yes-or-no column.
-- Ties put a target out of reach. That can pull the same column's other correlations off too.
+- There are few rows. With more columns than rows, a miss can pass 0.5.
+- A column has many ties, or a value that only a few rows have, so its correlations move in coarse steps.
+- The targets are at the edge of what's possible, as repaired ones always are. They miss by 0.02 to 0.03, or by up to 0.3 among yes-or-no columns.
+- Yes-or-no columns are bound by a rule, such as "exactly one of these three" or "this one is either of those". Normal scores can't follow such a rule, and miss by about 0.2 however many rows there are.
+- Ties put a target out of reach. That can pull any other correlation off by 0.1 or more, even one between two columns that have no ties.
 
-A million rows of ten columns take about 3 seconds, or several times that if the targets can't be met. Repairing the targets for 300 columns takes up to about 2 seconds.
+A million rows of ten columns take about 3 seconds, or ten times that if the targets can't be met. Repairing the targets for 300 columns takes from under a second to over ten. Naming the columns of a contradiction takes under a second among 300, and up to a minute among 1,000.
 
 ## What's proved
 The proofs cover `arrange`, `repair`, `join` and `Ranking.of` on Int and F64 columns, and `join_pair` on an F64 and an Int column. Other types run the same code, and are tested.
@@ -83,7 +87,8 @@ Every call ends, and uses no clock or random numbers but the generator that it's
 ## What's only tested
 - That the check for contradictions is right, which the proofs above take on trust. It's compared with determinants, with a separate search for eigenvalues, and with the correlations of real columns.
 - That a repair is the nearest, against Higham's examples and his conditions for it, and that it leaves alone the targets that have no part in the contradiction.
-- How close the correlations come to their targets, and that the rows are in random order.
+- How close the correlations come to their targets. The proofs would hold even if the targets were ignored.
+- That the rows are in random order, and that a constant column's targets don't affect them.
 - That rounding keeps a reported correlation from -1 to 1, and close to the textbook's.
 - That a seed repeats its rows, and the wording of the messages.
 - That no input causes a panic. The tests include tables with tiny entries, and ones at the edge of what's possible.
