@@ -128,6 +128,55 @@ test "a target that ties put out of reach gets the closest that there is" {
   expect plain.agree(result.achieved[0][1], plain.spearman(rare, prices))
 }
 
+// A column that says yes in one row out of `rarity`.
+fn event(row_count: Size, rarity: Int) -> List<Int> {
+  List.filled_by(row_count, row => Int(row % rarity == 0))
+}
+
+// Joins an event, a price and a demand, with the event as column `event_at`. The targets and the
+// result are for event and price, event and demand, and price and demand.
+fn with_event(columns: [List<Int>], wanted: [F64], event_at: Int, seed: Int) -> List<F64> {
+  var order: List<Int> = [1, 2]
+  order.insert(event_at, 0)
+  targets = plain.table_of(3, (i, j) => wanted[order[i] + order[j] - 1])
+  result = joined(order.map(at => columns[at]), targets, seed)
+  expect result.targets == targets and result.repairs.is_empty()
+
+  var achieved = List.filled(3, 0.0)
+  for (i, j) in [(0, 1), (0, 2), (1, 2)] {
+    achieved[order[i] + order[j] - 1] = result.achieved[i][j] else panic("a constant column")
+  }
+
+  achieved
+}
+
+test "a rare event that falls short doesn't pull price and demand off their target" {
+  columns = [event(10_000, 20)] + counting(2, 10_000)
+  achieved = with_event(columns, [0.5, 0.5, -0.5], each(0..3), each(0..2))
+  expect achieved[2].is_near(-0.5, 0.005)
+  expect achieved[0] >= 0.18 and achieved[1] >= 0.18
+}
+
+test "columns whose values each fill at most a tenth of the rows come before an event too" {
+  prices = List.filled_by(10_000, row => row % 10)
+  demands = List.filled_by(10_000, row => row % 100)
+  achieved = with_event([event(10_000, 10), prices, demands], [0.4, 0.4, -0.6], each(0..3), 1)
+  expect achieved[2].is_near(-0.6, 0.005)
+  expect achieved[0] >= 0.2 and achieved[1] >= 0.2
+}
+
+test "a rare event meets its targets if there's room for them" {
+  wanted = [0.3, -0.2, -0.6]
+  achieved = with_event([event(10_000, 20)] + counting(2, 10_000), wanted, each(0..3), 1)
+  for at in 0..3 { expect achieved[at].is_near(wanted[at], 0.005) }
+}
+
+test "a rare event that can't reach one target still meets its other one" {
+  achieved = with_event([event(10_000, 20)] + counting(2, 10_000), [0.6, -0.2, -0.6], each(0..3), 1)
+  expect achieved[0] >= 0.36
+  expect achieved[1].is_near(-0.2, 0.005) and achieved[2].is_near(-0.6, 0.005)
+}
+
 test "a constant column has no correlation, and doesn't disturb the others" {
   columns = counting(2, 1000) + [List.filled(1000, 7)]
   achieved = joined(columns, mixed_targets).achieved
