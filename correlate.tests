@@ -17,13 +17,14 @@ fn counting(column_count: Size, row_count: Size) -> List<List<Int>> {
   List.filled(column_count, List.filled_by(row_count, row => row))
 }
 
+fn miss<Row>(result: Joined<Row>, i: Int, j: Int) -> F64 {
+  ((result.achieved[i][j] else panic("a constant column")) - result.targets[i][j]).abs()
+}
+
 fn largest_miss<Row>(result: Joined<Row>) -> F64 {
   var largest = 0.0
-  for i, row in result.achieved {
-    for j, achieved in row {
-      largest =
-        max(largest, ((achieved else panic("a constant column")) - result.targets[i][j]).abs())
-    }
+  for i in 0..result.achieved.size {
+    for j in 0..result.achieved.size { largest = max(largest, miss(result, i, j)) }
   }
 
   largest
@@ -175,6 +176,38 @@ test "a rare event that can't reach one target still meets its other one" {
   achieved = with_event([event(10_000, 20)] + counting(2, 10_000), [0.6, -0.2, -0.6], each(0..3), 1)
   expect achieved[0] >= 0.36
   expect achieved[1].is_near(-0.2, 0.005) and achieved[2].is_near(-0.6, 0.005)
+}
+
+// The first two kinds are a row apart, on either side of being coarse.
+fn drawn_column(row_count: Size, edit rng: Rng) -> List<Int> {
+  match rng.below(8) {
+    0 => List.filled_by(row_count, row => max(row, row_count / 10 - 1))
+    1 => List.filled_by(row_count, row => min(row, row_count - row_count / 10 - 1))
+    2 => List.filled_by(row_count, row => row % 10)
+    3 | 4 => event(row_count, [1, 2, 5, 20, 100][rng.below(5)])
+    else => List.filled_by(row_count, row => row)
+  }
+}
+
+type ManyColumns = Int where 3 <= it <= 20
+
+test "fine columns meet their targets as closely as they would alone" (
+  column_count: ManyColumns,
+  seed: u32,
+) {
+  var rng = random.new(seed)
+  row_count = [column_count + 1, 100, 1000][rng.below(3)]
+  columns = List.filled_by(column_count, _ => drawn_column(row_count, edit rng))
+  strength = 0.1 + 0.9 * rng.float()
+  drawn = columns.map(_ => columns.map(_ => strength * (2.0 * rng.float() - 1.0)))
+  together = joined(columns, plain.table_of(column_count, (i, j) => drawn[i][j]), seed, :repair)
+
+  fine = List.filled_by(column_count, i => i).filter(i => not plain.is_coarse(columns[i]))
+  targets = plain.table_of(fine.size, (a, b) => together.targets[fine[a]][fine[b]])
+  alone = joined(fine.map(i => columns[i]), targets, seed)
+  for a, i in fine {
+    for b, j in fine { expect miss(together, i, j) <= miss(alone, a, b) + 0.01 }
+  }
 }
 
 test "a constant column has no correlation, and doesn't disturb the others" {

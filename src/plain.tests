@@ -27,6 +27,12 @@ pub fn agree(a: F64?, b: F64?) -> Bool {
   if a is some(x) and b is some(y) { (x - y).abs() <= 1e-12 } else { a is none and b is none }
 }
 
+pub fn is_coarse(values: [Int]) -> Bool {
+  var counts = Map<Int, Int>()
+  for value in values { counts.increment(value) }
+  counts.any((_, count) => count >= 2 and F64(count) > F64(values.size) / 10.0)
+}
+
 pub type Width = Int where 0 <= it <= 7
 pub type Tenths = Int where -10 <= it <= 10
 
