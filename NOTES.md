@@ -2,7 +2,6 @@
 
 ## Open questions
 - **Is a target that ties put out of reach a contradiction?** A column that is "yes" one time in twenty can't have a rank correlation of 0.9 with a price. We say no: a contradiction is among the targets alone. Such a target is approached, and the achieved correlations show the gap.
-- **May such a target pull the others off?** We keep the rows with the least squared error over all pairs, so it does. Ask for 0.5 between that yes-or-no column and each of price and demand, and -0.5 between price and demand, and the last comes out near -0.37. The alternative is to meet the reachable targets first, and miss the others by more.
 - **Is it enough to come as close as normal scores can?** Rule 5 falls short at the edge of what's possible, whatever the number of rows. Three yes-or-no columns of which exactly one is "yes" have correlations of -0.5, and asking for those gives about -0.3. We keep to Iman-Conover and report the miss. The alternatives are to swap values afterward, which would also help when rows are few, or to fail on a large miss.
 - **Should `arrange` place tied values at random?** It places them as if the earlier ones were smaller, which no one can see in the values. But a caller who ranks customers by tier, and looks up whole customers, finds the order of her list correlated with the other columns. The alternative is to shuffle ties, which changes every seed's positions.
 - **Must the scores be the classic ones?** Iman and Conover shuffle normal quantiles and make one pass. We draw normal scores, since short shuffles are often collinear, and make several passes, since one falls well short on tied columns. So the rows won't match another program's.
@@ -14,14 +13,17 @@
 4. Every target that a repair changed is listed, with what I asked for and what was used. Targets that agree are left alone.
 5. With enough rows, the columns move together as I asked.
 6. The same columns, targets and random numbers give the same rows.
+7. A coarse column never costs me a target between two fine columns. A column is coarse if some repeated value fills more than a tenth of its rows, and any other is fine. With enough rows, the fine columns meet their targets as closely as if they were joined alone, give or take 0.01, in any order, and for repaired targets too.
 
 ## Other rules
+- Targets that involve a coarse column are approached as closely as the fine columns leave room for, and are never dropped. None of them comes before another, so one that's out of reach can pull the others off.
+- Falling short isn't a repair. It only shows in the achieved correlations.
 - Targets contradict when their table has an eigenvalue below -1e-8. So 1, -1, and -0.5 among three columns are all allowed.
 - A table may be off by 1e-12 in its symmetry and its diagonal. The entry above the diagonal is used, and that isn't listed as a repair.
 - A target outside -1 to 1 is refused even when a repair is asked for.
 - A refusal for a contradiction names a set of columns, from the lowest up, from which none can be spared. There may be other such sets.
 - A request with several faults is refused for just one of them.
-- A repair weighs all targets equally, so it may change a 0, a 1 or a -1. It lists each pair once, with the lower column first.
+- A repair weighs all targets equally, so it may change a 0, a 1 or a -1, or a target between two fine columns that a coarse one's targets contradict. It lists each pair once, with the lower column first.
 - A repair's search stops after 10,000 steps. Its targets would then agree, but might not be the nearest. No table is known to need that many.
 - No columns, empty columns and constant columns are accepted.
 - A constant column's targets are checked and repaired with the rest, but have no other effect on the rows.

@@ -47,13 +47,17 @@ for change in repaired.repairs { Console.print("{change}") }  // Each -0.9 becom
 Columns of unequal length, a NaN and a malformed table are always refused. src/refusal.stet lists the cases.
 
 ## How close it gets
-It corrects its aim over up to 30 passes, and keeps the closest by least squares. With a thousand rows and no ties, most targets are met to within 0.001. Look at `achieved`, since a miss isn't a failure, and it's larger in these cases:
+It corrects its aim over up to 30 passes, and keeps the closest by least squares. With a thousand rows and no ties, most targets are met to within 0.001.
+
+A column is *coarse* if some repeated value fills more than a tenth of its rows, as in any yes-or-no column, and otherwise it's *fine*. Targets between two fine columns come first: with enough rows, such as a thousand for twenty columns, they're met as closely as if the fine columns were joined alone, give or take 0.01. If one of them misses by more than 0.005, the fine columns are joined alone, and the coarse ones are then fitted around them, as closely as that leaves room for.
+
+Look at `achieved`, since a miss isn't a failure, and it's larger in these cases:
 
 - There are few rows. With more columns than rows, a miss can pass 0.5.
 - A column has many ties, or a value that only a few rows have, so its correlations move in coarse steps.
 - The targets are at the edge of what's possible, as repaired ones always are. They miss by 0.02 to 0.03, or by up to 0.3 among yes-or-no columns.
 - Yes-or-no columns are bound by a rule, such as "exactly one of these three" or "this one is either of those". Normal scores can't follow such a rule, and miss by about 0.2 however many rows there are.
-- Ties put a target out of reach. That can pull any other correlation off by 0.1 or more, even one between two columns that have no ties.
+- Ties put a target out of reach. An event that comes one time in twenty can have at most 0.38 with a price, and only 0.22 with both price and demand if those two have -0.5. That can pull other targets that involve a coarse column off by 0.1 or more.
 
 A million rows of ten columns take about 3 seconds, or ten times that if the targets can't be met. Repairing the targets for 300 columns takes from under a second to over ten. Naming the columns of a contradiction takes under a second among 300, and up to a minute among 1,000.
 
@@ -87,7 +91,7 @@ Every call ends, and uses no clock or random numbers but the generator that it's
 ## What's only tested
 - That the check for contradictions is right, which the proofs above take on trust. It's compared with determinants, with a separate search for eigenvalues, and with the correlations of real columns.
 - That a repair is the nearest, against Higham's examples and his conditions for it, and that it leaves alone the targets that have no part in the contradiction.
-- How close the correlations come to their targets. The proofs would hold even if the targets were ignored.
+- How close the correlations come to their targets, and that those between fine columns come first. The proofs would hold even if the targets were ignored.
 - That the rows are in random order, and that a constant column's targets don't affect them.
 - That rounding keeps a reported correlation from -1 to 1, and close to the textbook's.
 - That a seed repeats its rows, and the wording of the messages.

@@ -178,6 +178,43 @@ test "a rare event that can't reach one target still meets its other one" {
   expect achieved[1].is_near(-0.2, 0.005) and achieved[2].is_near(-0.6, 0.005)
 }
 
+// Holds two columns from `counting` as they were returned, gives them normal scores, and tries an
+// event on the rows that lie furthest in each of 72 directions. Returns its least distance from
+// `wanted`.
+fn least_event_miss(prices: [Int], demands: [Int], yes_count: Int, wanted: [F64]) -> F64 {
+  var rng = random.new(1)
+  draws = List.filled_by(10 * prices.size, _ => rng.normal()).sorted()
+  normal = List.filled_by(prices.size, value => draws[10 * value + 5])
+  (price_ranks, demand_ranks) = (Ranking.of(prices).ranks, Ranking.of(demands).ranks)
+
+  var least = F64.infinity()
+  for degrees in 2..360 by 5 {  // On a diagonal, two equal columns would cancel out.
+    (cos, sin) = (F64(degrees).to_radians().cos(), F64(degrees).to_radians().sin())
+    along = List.filled_by(prices.size, at => cos * normal[prices[at]] + sin * normal[demands[at]])
+    cut = along.sorted()[along.size - yes_count]
+    table =
+      correlations([Ranking.of(along.map(score => score >= cut)).ranks, price_ranks, demand_ranks])
+    if table[0][1] is some(with_price) and table[0][2] is some(with_demand) {
+      least = min(least, (with_price - wanted[0]).hypot(with_demand - wanted[1]))
+    }
+  }
+
+  least
+}
+
+// The search leans toward meeting the smaller target, as it has to when only the other is out of
+// reach, so it isn't quite the least distance. The worst of 10,000 tables was 0.04 further.
+test "an event comes nearly as close to its targets as price and demand leave room for" (
+  tenths: [plain.Tenths; 3],
+  seed: u32,
+) {
+  columns = [event(1000, 20)] + counting(2, 1000)
+  result = joined(columns, plain.targets_from(3, tenths), seed, :repair)
+  (prices, demands) = (result.rows.map(row => row[1]), result.rows.map(row => row[2]))
+  least = least_event_miss(prices, demands, 50, result.targets[0][1..])
+  expect miss(result, 0, 1).hypot(miss(result, 0, 2)) <= least + 0.05
+}
+
 // The first two kinds are a row apart, on either side of being coarse.
 fn drawn_column(row_count: Size, edit rng: Rng) -> List<Int> {
   match rng.below(8) {

@@ -13,6 +13,9 @@ const close_enough = 0.0005
 const max_passes = 30
 const max_idle_passes = 8
 
+// Fine columns that all come this close to their targets have lost nothing to the coarse ones.
+const undisturbed = 0.005
+
 // What a pair's step is multiplied by when it overshoots, and when it falls well short. Their
 // product is below 1, so a step that does each in turn dies down.
 const damping = 0.6
@@ -66,7 +69,7 @@ pub fn arrange(
   settled = settling.settle(targets, on_contradiction)
 
   independent = scores.uncorrelated(columns.size, row_count, edit rng)
-  best = closest_attempt(columns, independent, settled.targets)
+  best = fine_columns_first(columns, independent, settled.targets)
   rows = List.filled_by(row_count, row => best.positions.map(column => column[row]))
   prove every i in 0..columns.size { column_of(rows, i) == best.positions[i] }
   prove arranged_ranks(columns, rows)
@@ -101,8 +104,17 @@ pub spec fn arranged_ranks(columns: [Ranking], rows: [List<Int>]) -> List<List<I
   range_list(0, columns.size).map(i => columns[i].ranks_at(column_of(rows, i)))
 }
 
-// One arrangement, as a list of positions for each column.
-type Attempt { positions: List<List<Int>>, achieved: List<List<F64?>> }
+// One arrangement, as a list of positions for each column, and the aims that gave it.
+type Attempt { positions: List<List<Int>>, achieved: List<List<F64?>>, aims: Matrix }
+
+// Columns that a search leaves where an attempt at just those columns put them.
+type Held { indexes: List<Int> = [], positions: List<List<Int>> = [], aims: Matrix = [] }
+
+spec fn Held.fits(self, columns: [Ranking]) -> Bool {
+  @positions.size == @indexes.size and every at, i in @indexes {
+    0 <= i < columns.size and is_reordering(@positions[at], columns[i].size())
+  }
+}
 
 spec fn Attempt.is_faithful_to(self, columns: [Ranking]) -> Bool {
   @positions.size == columns.size
@@ -114,26 +126,50 @@ spec fn Attempt.is_faithful_to(self, columns: [Ranking]) -> Bool {
     )
 }
 
+// Ties can put a coarse column's targets out of reach, and straining for those bends the scores of
+// every column. So if a pair of fine columns misses, they're arranged alone, and then held while
+// the coarse ones are fitted around them. A search that moves them all is tried first, since it's
+// better at meeting targets that are only just within reach.
+fn fine_columns_first(columns: [Ranking], independent: [List<F64>], targets: Matrix) -> Attempt {
+  claim result.is_faithful_to(columns)
+
+  together = closest_attempt(columns, independent, targets, Held {})
+  fine = List.filled_by(columns.size, i => i).filter(i => not columns[i].is_coarse())
+  fine_misses = matrices.block(together.misses(targets), fine)
+  if fine.size == columns.size or are_within(fine_misses, undisturbed) { return together }
+
+  fine_columns = fine.map(i => columns[i])
+  fine_targets = matrices.block(targets, fine)
+  alone = closest_attempt(fine_columns, independent[..fine.size], fine_targets, Held {})
+  held = Held { indexes: fine, positions: alone.positions, aims: alone.aims }
+  closest_attempt(columns, independent, targets, held)
+}
+
 // A single pass misses by chance, and falls well short where many values tie. So each further pass
 // moves its aim by what the last one missed, and the one with the least squared error is kept.
-fn closest_attempt(columns: [Ranking], independent: [List<F64>], targets: Matrix) -> Attempt {
+fn closest_attempt(
+  columns: [Ranking],
+  independent: [List<F64>],
+  targets: Matrix,
+  held: Held,
+) -> Attempt {
+  proved require held.fits(columns)
   claim result.is_faithful_to(columns)
 
   size = columns.size
   var aims = first_aims(columns, targets)
-  var best = attempt(columns, independent, aims)
+  var best = attempt(columns, independent, aims, held)
   var misses = best.misses(targets), least_error = squared_error(misses)
   var idle_passes = 0, steps = List.filled(size, List.filled(size, 1.0))
   for _ in 1..max_passes {
-    is_close = misses.all(row => row.all(miss => miss.abs() <= close_enough))
-    if is_close or idle_passes == max_idle_passes { break }
+    if are_within(misses, close_enough) or idle_passes == max_idle_passes { break }
 
     // No scores can be more than perfectly correlated.
     aims = matrices.unit_symmetric(size, (i, j) => {
       (aims[i][j] + steps[i][j] * misses[i][j]).clamp(-1.0, 1.0)
     })
 
-    next = attempt(columns, independent, aims)
+    next = attempt(columns, independent, aims, held)
     previous = replace(edit misses, next.misses(targets))
     steps =
       matrices.unit_symmetric(size, (i, j) => next_step(steps[i][j], previous[i][j], misses[i][j]))
@@ -172,15 +208,22 @@ fn Attempt.misses(self, targets: Matrix) -> Matrix {
   }))
 }
 
+fn are_within(misses: Matrix, limit: F64) -> Bool {
+  misses.all(row => row.all(miss => miss.abs() <= limit))
+}
+
 fn squared_error(misses: Matrix) -> F64 { misses.sum(row => dot(row, row)) }
 
 // One pass of the Iman-Conover method, with scores whose correlations are `aims`.
-fn attempt(columns: [Ranking], independent: [List<F64>], aims: Matrix) -> Attempt {
+fn attempt(columns: [Ranking], independent: [List<F64>], aims: Matrix, held: Held) -> Attempt {
+  proved require held.fits(columns)
   claim result.is_faithful_to(columns)
 
-  weights = scores.weights_for(aims)
-  positions =
-    List.filled_by(columns.size, i => columns[i].follow(scores.mix(independent, weights[i])))
+  weights = scores.weights_around(aims, held.indexes, held.aims)
+  positions = List.filled_by(columns.size, i => {
+    if held.indexes.find(i) is some(at) { return held.positions[at] }
+    columns[i].follow(scores.mix(independent, weights[i]))
+  })
 
   moved = List.filled_by(columns.size, i => positions[i].map(at => columns[i].ranks[at]))
   prove moved == range_list(0, columns.size).map(i => columns[i].ranks_at(positions[i]))
@@ -190,5 +233,5 @@ fn attempt(columns: [Ranking], independent: [List<F64>], aims: Matrix) -> Attemp
     reordering.keeps_values(moved[i], column.ranks, positions[i])
   }
 
-  Attempt { positions, achieved: ranks.correlations(moved) }
+  Attempt { positions, achieved: ranks.correlations(moved), aims }
 }

@@ -26,6 +26,11 @@ pub fn unit_symmetric(size: Size, entry: fn(Int, Int) -> F64) -> Matrix {
   })
 }
 
+// Returns just these rows and columns.
+pub fn block(matrix: Matrix, indexes: [Int]) -> Matrix {
+  indexes.map(i => indexes.map(j => matrix[i][j]))
+}
+
 fn identity(size: Size) -> Matrix { unit_symmetric(size, (_, _) => 0.0) }
 
 pub simd fn dot(xs: [F64], ys: [F64]) -> F64 {

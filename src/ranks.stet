@@ -11,6 +11,8 @@ pub type Ranking {
   // twice the distance from its usual rank to the middle one, where ties share the mean of their
   // ranks. It gives the same correlations, and is always a whole number.
   pub readonly ranks: List<Int>,
+  // How many rows the most common value fills.
+  largest_tie: Int,
 }
   claim is_reordering(@order, @ranks.size)
 
@@ -56,7 +58,7 @@ pub fn Ranking.of<T: Ordered>(values: [T]) -> Ranking fails Unordered {
   if values.find_where(value => value != value) is some(row) { fail Unordered { row } }
 
   order = values.sorted_indexes((a, b) => a < b)
-  var ranks = List.filled(values.size, 0), start = 0
+  var ranks = List.filled(values.size, 0), largest_tie = 0, start = 0
   spec sorted = order.map(at => values[at])
   proof keeps_values(sorted, values, order)
   prove every j in 0..order.size {
@@ -90,14 +92,19 @@ pub fn Ranking.of<T: Ordered>(values: [T]) -> Ranking fails Unordered {
       ranks[order[place]] = start - (order.size - end)
     }
 
+    largest_tie = max(largest_tie, end - start)
     start = end
   }
 
   proof spread_if_varying(values)
-  Ranking { order, ranks }
+  Ranking { order, ranks, largest_tie }
 }
 
 pub fn Ranking.size(self) -> Size { @order.size }
+
+// A column is coarse if some repeated value fills more than a tenth of its rows, and otherwise
+// fine.
+internal fn Ranking.is_coarse(self) -> Bool { @largest_tie > 1 and @largest_tie * 10 > @size() }
 
 // Returns the position of the value that each row gets: the smallest value goes to the row with the
 // lowest score, and so on up.

@@ -10,6 +10,13 @@ test "ties share their ranks" {
   expect Ranking.of([0.0, F64.infinity(), -0.0]).ranks == [-1, 2, -1]
 }
 
+test "a column is coarse if a repeated value fills more than a tenth of its rows" {
+  (row_count, tied) = (each(0..45), each(1..6))
+  values = List.filled_by(row_count, row => max(row, tied - 1))
+  expect Ranking.of(values).is_coarse() == plain.is_coarse(values)
+  expect Ranking.of(values.map(value => -value)).is_coarse() == plain.is_coarse(values)
+}
+
 test "a NaN can't be ranked, even inside a tuple" {
   expect Ranking.of([1.0, F64.nan()]) fails Unordered { row: 1 }
   expect Ranking.of([(1, F64.nan()), (2, 0.0)]) fails Unordered { row: 0 }

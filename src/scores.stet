@@ -51,6 +51,35 @@ pub fn weights_for(correlations: Matrix) -> Matrix {
   })
 }
 
+// Like `weights_for`, where the `held` columns already have their scores: the first uncorrelated
+// ones, mixed by `weights_for(held_correlations)`. The other columns come as close to their
+// correlations as that allows, and only their rows of weights are meant to be used.
+pub fn weights_around(correlations: Matrix, held: [Int], held_correlations: Matrix) -> Matrix {
+  if held.is_empty() { return weights_for(correlations) }
+
+  var wanted = copy correlations
+  for a, i in held {
+    for b, j in held { wanted[i][j] = held_correlations[a][b] }
+  }
+
+  possible = matrices.map_eigenvalues(wanted, value => max(value, 0.0))
+
+  // This has to divide by the held columns' block of `possible`, and not by their real weights. If
+  // two of them are nearly alike, those would magnify the difference until it drowned out the rest.
+  inverse_root = matrices.map_eigenvalues(matrices.block(possible, held), value => {
+    if value < zero_eigenvalue { 0.0 } else { 1.0 / value.sqrt() }
+  })
+
+  on_held = possible.map(row => mix(inverse_root, held.map(j => row[j])))
+
+  // The remaining uncorrelated scores supply what the held columns don't account for.
+  free = List.filled_by(wanted.size, i => i).filter(i => not held.has(i))
+  on_rest = weights_for(free.map(i => free.map(j => possible[i][j] - dot(on_held[i], on_held[j]))))
+  var weights = on_held.map(row => row + List.filled(free.size, 0.0))
+  for a, i in free { weights[i] = on_held[i] + on_rest[a] }
+  weights
+}
+
 pub fn mix(columns: [List<F64>], weights: [F64]) -> List<F64> {
   var mixed = List.filled(columns[0].size, 0.0)
   for at, column in columns { add_scaled(edit mixed, weights[at], column) }

@@ -32,9 +32,26 @@ fn check(
   }
 }
 
+// The event can't reach its targets, so this takes every stage of the search.
+fn check_rare_event(row_count: Size) {
+  counting = List.filled_by(row_count, row => row)
+  columns = [counting.map(row => Int(row % 20 == 0)), counting, counting]
+  targets: List<List<F64>> = [[1.0, 0.5, 0.5], [0.5, 1.0, -0.5], [0.5, -0.5, 1.0]]
+  var rng = random.new(1)
+  achieved = correlate.join(columns, targets, edit rng).achieved
+  if not (achieved[1][2] is some(value) and value.is_near(-0.5, 0.0005)) {
+    panic("the event pulled the other two columns off their target")
+  }
+
+  if not achieved[0].all(entry => entry is some(reached) and reached >= 0.21) {
+    panic("the event fell further short than it had to")
+  }
+}
+
 fn main() {
   // This many rows take the sums of ranks past what a float holds exactly.
   check(3, 1_000_000, 0.6, 0.0005, 0.0005)
+  check_rare_event(1_000_000)
   check(100, 2000, 0.4, 0.001, 0.002)
 
   // Every one of these targets needs repair.
