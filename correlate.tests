@@ -346,6 +346,49 @@ test "sorted input doesn't come back sorted" {
   expect drift is some(correlation) and correlation.abs() < 0.1
 }
 
+test "customers in one tier aren't matched to spending in the order of their list" {
+  tiers = List.filled_by(10_000, row => row % 2)
+  spending = List.filled_by(10_000, row => row)
+  var rng = random.new(each(0..3))
+  plan = arrange([Ranking.of(tiers), Ranking.of(spending)], plain.all_pairs(2, 0.6), edit rng)
+  expect miss(plan, 0, 1) <= 0.005
+  for tier in 0..2 {
+    rows = plan.rows.filter(at => tiers[at[0]] == tier)
+    drift = correlations([0, 1].map(i => Ranking.of(rows.map(at => at[i])).ranks))[0][1]
+    expect drift is some(correlation) and correlation.abs() <= 0.06
+  }
+}
+
+test "two pairs of tied values come in each of their four orders" {
+  columns = [Ranking.of([1, 1, 2, 2]), Ranking.of([10, 20, 30, 40])]
+  var counts = Map<List<Int>, Int>()
+  for seed in 0..1000 {
+    var rng = random.new(seed)
+    plan = arrange(columns, plain.all_pairs(2, 1.0), edit rng)
+    expect plan.achieved[0][1]?.round_to(4) == 0.8944
+    counts.increment(plan.rows.sorted_by(at => at[1]).map(at => at[0]))
+  }
+
+  expect counts.keys().sorted() == [[0, 1, 2, 3], [0, 1, 3, 2], [1, 0, 2, 3], [1, 0, 3, 2]]
+  expect counts.all((_, count) => 190 <= count <= 310)
+}
+
+test "0.0 and -0.0 are equally likely to come first" {
+  values = [0.0, -0.0, 1.0]
+  var negative_first = 0
+  for seed in 0..1000 {
+    var rng = random.new(seed)
+    result = join_pair(values, [10, 20, 30], 1.0, edit rng)
+    expect result.achieved[0][1]?.round_to(4) == 0.866
+    placed = result.rows.sorted_by(row => row.1).map(row => row.0.bits())
+    expect placed[2] == values[2].bits()
+    expect placed.sorted() == values.map(value => value.bits()).sorted()
+    negative_first += Int(placed[0] == values[1].bits())
+  }
+
+  expect 430 <= negative_first <= 570
+}
+
 test "a pair of columns can have different types" (
   pairs: List<(Text, plain.Tenths)>,
   tenths: plain.Tenths,
