@@ -373,6 +373,48 @@ test "two pairs of tied values come in each of their four orders" {
   expect counts.all((_, count) => 190 <= count <= 310)
 }
 
+// By chance, the correlation among n rows has a standard deviation of about 1 / sqrt(n).
+test "among tied rows, a value's place in its list is unrelated to anything else" (
+  column_count: plain.Width,
+  entries: List<plain.Tenths>,
+  seed: u32,
+) {
+  var rng = random.new(seed)
+  columns = List.filled_by(column_count, _ => drawn_column(1000, edit rng))
+  rankings = columns.map(column => Ranking.of(column))
+  plan = arrange(rankings, plain.targets_from(column_count, entries), edit rng, :repair)
+  for i, column in columns {
+    for _, rows in plan.rows.group_by(at => column[at[i]]) {
+      if rows.size < 50 { continue }
+      var compared: List<List<Int>> = [rows.map(at => at[i]), List.filled_by(rows.size, row => row)]
+      for j, other in columns {
+        if j != i {
+          compared.append([rows.map(at => at[j]), rows.map(at => other[at[j]])])
+        }
+      }
+
+      for drift in correlations(compared.map(values => Ranking.of(values).ranks))[0][1..] {
+        if drift is some(correlation) { expect correlation.abs() < 6.0 / F64(rows.size).sqrt() }
+      }
+    }
+  }
+}
+
+test "every order of tied values is equally likely, even beside a column that ties the same way" {
+  tied = Ranking.of([1, 2, 1, 1])
+  columns = [tied, tied, Ranking.of([10, 20, 30, 40])]
+  var counts = Map<List<List<Int>>, Int>()
+  for seed in 0..3600 {
+    var rng = random.new(seed)
+    counts.increment(
+      arrange(columns, plain.all_pairs(3, 1.0), edit rng).rows.sorted_by(at => at[2])
+    )
+  }
+
+  expect counts.size == 6 * 6
+  expect counts.all((_, count) => 60 <= count <= 140)
+}
+
 test "0.0 and -0.0 are equally likely to come first" {
   values = [0.0, -0.0, 1.0]
   var negative_first = 0
