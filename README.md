@@ -26,7 +26,7 @@ fn main() {
 | `arrange(rankings, targets, edit rng)` | Joins any number of columns of different types, each given as `Ranking.of(values)`. Each row lists the positions of its values. demo/main.stet builds records from them. |
 | `repair(targets)` | Returns the nearest `targets` that agree, and the `repairs`, without joining anything. |
 
-`arrange` takes tied values to be interchangeable, and places them as if the earlier ones were smaller. So if you use its positions to look up more than the values that you ranked, shuffle that column first.
+Values that tie are placed among their rows at random, with every order equally likely. So you can rank customers by their tier, and use `arrange`'s positions to look up whole customers: within a tier, the order of your list has no bearing on the rows.
 
 `targets[i][j]` is the rank (Spearman) correlation wanted between columns i and j, so the table is symmetric, with ones on its diagonal. A join returns:
 
@@ -92,7 +92,7 @@ Every call ends, and uses no clock or random numbers but the generator that it's
 - That the check for contradictions is right, which the proofs above take on trust. It's compared with determinants, with a separate search for eigenvalues, and with the correlations of real columns.
 - That a repair is the nearest, against Higham's examples and his conditions for it, and that it leaves alone the targets that have no part in the contradiction.
 - How close the correlations come to their targets, and that those between fine columns come first. The proofs would hold even if the targets were ignored.
-- That the rows are in random order, and that a constant column's targets don't affect them.
+- That the rows are in random order, that tied values are placed at random, and that a constant column's targets don't affect them.
 - That rounding keeps a reported correlation from -1 to 1, and close to the textbook's.
 - That a seed repeats its rows, and the wording of the messages.
 - That no input causes a panic. The tests include tables with tiny entries, and ones at the edge of what's possible.

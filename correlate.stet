@@ -140,7 +140,8 @@ pub fn join_pair<A: Ordered + Copy, B: Ordered + Copy>(
 }
 
 // Joins any number of columns of any types, each given as `Ranking.of(values)`. Each row holds
-// positions in place of values: `row[i]` says which value of column i belongs in it.
+// positions in place of values: `row[i]` says which value of column i belongs in it. Values that
+// tie are placed among their rows at random.
 pub fn arrange(
   columns: [Ranking],
   targets: [List<F64>],

@@ -70,8 +70,10 @@ pub fn arrange(
 
   independent = scores.uncorrelated(columns.size, row_count, edit rng)
   best = fine_columns_first(columns, independent, settled.targets)
-  rows = List.filled_by(row_count, row => best.positions.map(column => column[row]))
-  prove every i in 0..columns.size { column_of(rows, i) == best.positions[i] }
+  positions =
+    List.filled_by(columns.size, i => columns[i].shuffle_ties(best.positions[i], edit rng))
+  rows = List.filled_by(row_count, row => positions.map(column => column[row]))
+  prove every i in 0..columns.size { column_of(rows, i) == positions[i] }
   prove arranged_ranks(columns, rows)
     == range_list(0, columns.size).map(i => columns[i].ranks_at(best.positions[i]))
   Joined { rows, achieved: best.achieved, targets: settled.targets, repairs: settled.repairs }

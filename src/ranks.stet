@@ -1,5 +1,6 @@
 // Ranks of ordered values, and the correlation between two columns' ranks.
 import math
+import random { Rng }
 import ./matrices { dot }
 import ./reordering { is_reordering, keeps_values }
 
@@ -125,6 +126,30 @@ internal fn Ranking.follow(self, scores: [F64]) -> List<Int> {
   }
 
   positions
+}
+
+// Deals each set of tied values out again among the rows that have them, with every order equally
+// likely. `follow` alone gives the earlier ones to the rows with lower scores.
+internal fn Ranking.shuffle_ties(self, positions: [Int], edit rng: Rng) -> List<Int> {
+  proved require is_reordering(positions, @size())
+  claim is_reordering(result, @size())
+  claim @ranks_at(result) == @ranks_at(positions)
+
+  if @largest_tie <= 1 { return positions }
+
+  // A Fisher-Yates shuffle of each run of ties, where the current one begins at `start`.
+  var stand_ins = List.filled_by(@size(), at => at), start = 0
+  for place, at in @order {
+    invariant is_reordering(stand_ins, @size())
+    invariant every original, stand_in in stand_ins { @ranks[stand_in] == @ranks[original] }
+    invariant 0 <= start <= place
+    invariant every tied in start..place { @ranks[@order[tied]] == @ranks[@order[start]] }
+
+    if @ranks[at] != @ranks[@order[start]] { start = place }
+    stand_ins.swap(at, @order[rng.between(start, place)])
+  }
+
+  positions.map(at => stand_ins[at])
 }
 
 // Returns the rank correlation of each pair of columns, given their centered ranks. A column whose
