@@ -51,7 +51,7 @@ It corrects its aim over up to 30 passes, and keeps the closest by least squares
 
 A column is *coarse* if some repeated value fills more than a tenth of its rows, as in any yes-or-no column, and otherwise it's *fine*. Targets between two fine columns come first: with enough rows, such as a thousand for twenty columns, they're met as closely as if the fine columns were joined alone, give or take 0.01. If one of them misses by more than 0.005, the fine columns are joined alone, and the coarse ones are then fitted around them, as closely as that leaves room for.
 
-Look at `achieved`, since a miss isn't a failure, and it's larger in these cases:
+Look at `achieved`, since a miss is neither a failure nor a repair, and it's larger in these cases:
 
 - There are few rows. With more columns than rows, a miss can pass 0.5.
 - A column has many ties, or a value that only a few rows have, so its correlations move in coarse steps.
@@ -59,7 +59,7 @@ Look at `achieved`, since a miss isn't a failure, and it's larger in these cases
 - Yes-or-no columns are bound by a rule, such as "exactly one of these three" or "this one is either of those". Normal scores can't follow such a rule, and miss by about 0.2 however many rows there are.
 - Ties put a target out of reach. An event that comes one time in twenty can have at most 0.38 with a price, and only 0.22 with both price and demand if those two have -0.5. That can pull other targets that involve a coarse column off by 0.1 or more.
 
-A million rows of ten columns take about 3 seconds, or ten times that if the targets can't be met. Repairing the targets for 300 columns takes from under a second to over ten. Naming the columns of a contradiction takes under a second among 300, and up to a minute among 1,000.
+A million rows of ten columns take 3 to 8 seconds. If the targets can't be met, they take about half a minute, or over a minute if many coarse columns then have to be fitted around fine ones. Repairing the targets for 300 columns takes from under a second to over ten. Naming the columns of a contradiction takes under a second among 300, and up to a minute among 1,000.
 
 ## What's proved
 The proofs cover `arrange`, `repair`, `join` and `Ranking.of` on Int and F64 columns, and `join_pair` on an F64 and an Int column. Other types run the same code, and are tested.
