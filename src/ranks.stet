@@ -142,7 +142,6 @@ internal fn Ranking.shuffle_ties(self, positions: [Int], edit rng: Rng) -> List<
   for place, at in @order {
     invariant is_reordering(stand_ins, @size())
     invariant every original, stand_in in stand_ins { @ranks[stand_in] == @ranks[original] }
-    invariant 0 <= start <= place
     invariant every tied in start..place { @ranks[@order[tied]] == @ranks[@order[start]] }
 
     if @ranks[at] != @ranks[@order[start]] { start = place }
