@@ -54,10 +54,10 @@ A column is *coarse* if some repeated value fills more than a tenth of its rows,
 Look at `achieved`, since a miss is neither a failure nor a repair, and it's larger in these cases:
 
 - There are few rows. With more columns than rows, a miss can pass 0.5.
-- A column has many ties, or a value that only a few rows have, so its correlations move in coarse steps.
+- A column has many ties, or a value that only a few rows have, so its correlations move in large steps.
 - The targets are at the edge of what's possible, as repaired ones always are. They miss by 0.02 to 0.03, or by up to 0.3 among yes-or-no columns.
 - Yes-or-no columns are bound by a rule, such as "exactly one of these three" or "this one is either of those". Normal scores can't follow such a rule, and miss by about 0.2 however many rows there are.
-- Ties put a target out of reach. An event that comes one time in twenty can have at most 0.38 with a price, and only 0.22 with both price and demand if those two have -0.5. That can pull other targets that involve a coarse column off by 0.1 or more.
+- Ties put a target out of reach. An event that comes one time in twenty can have at most 0.38 with a price, and gets about 0.22 with both price and demand if those two have -0.5. Such a target can pull others that involve a coarse column off by 0.1 or more.
 
 A million rows of ten columns take 3 to 8 seconds. If the targets can't be met, they take about half a minute, or over a minute if many coarse columns then have to be fitted around fine ones. Repairing the targets for 300 columns takes from under a second to over ten. Naming the columns of a contradiction takes under a second among 300, and up to a minute among 1,000.
 
