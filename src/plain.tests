@@ -109,3 +109,40 @@ pub fn lowest_eigenvalue(symmetric: [List<F64>]) -> F64 {
 
   List.filled_by(rows.size, i => rows[i][i]).min() else F64.infinity()
 }
+
+// Gauss-Jordan elimination, for a matrix whose eigenvalues are all above zero.
+pub fn inverse(matrix: [List<F64>]) -> List<List<F64>> {
+  size = matrix.size
+  identity = all_pairs(size, 0.0)
+  var rows = List.filled_by(size, i => matrix[i] + identity[i])
+  for i in 0..size {
+    pivot_row = rows[i].map(entry => entry / rows[i][i])
+    rows = rows.map(row => List.filled_by(2 * size, j => row[j] - row[i] * pivot_row[j]))
+    rows[i] = pivot_row
+  }
+
+  rows.map(row => copy row[size..])
+}
+
+// The correlations of columns that each mix the same few independent ones, so they always agree.
+// They're at the edge of what's possible if `source_count` is below `size`.
+pub fn mixed_targets(size: Size, source_count: Size, edit rng: random.Rng) -> List<List<F64>> {
+  mixes = List.filled_by(size, _ => List.filled_by(source_count, _ => rng.normal()))
+  table_of(size, (i, j) => {
+    (a, b) = (mixes[i], mixes[j])
+    (dot(a, b) / (dot(a, a) * dot(b, b)).sqrt()).clamp(-1.0, 1.0)
+  })
+}
+
+// Keeps anything from a quarter of the targets to all of them.
+pub fn with_blanks(targets: [List<F64>], edit rng: random.Rng) -> List<List<F64?>> {
+  share = 0.25 + 0.75 * rng.float()
+  var kept = targets.map(row => row.map(target => some(target)))
+  for j in 0..targets.size {
+    for i in 0..j {
+      if rng.float() > share { (kept[i][j], kept[j][i]) = (none, none) }
+    }
+  }
+
+  kept
+}

@@ -9,7 +9,7 @@ const entry_tolerance = 1e-12
 
 // How far below zero an eigenvalue may be. Targets such as 1, or -0.5 among three columns, make one
 // exactly zero, and rounding mustn't turn that into a contradiction.
-const eigenvalue_tolerance = 1e-8
+pub const eigenvalue_tolerance = 1e-8
 
 // A repair's arithmetic disturbs even the targets that have no part in the contradiction, by less
 // than this.

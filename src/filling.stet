@@ -1,0 +1,38 @@
+// Decides whether targets with blanks can all hold, and fills the blanks so as to assume the least.
+import ./barrier
+import ./matrices { Matrix }
+import ./partial { Partial }
+import ./targets as settling { eigenvalue_tolerance, is_consistent }
+
+// The slack that blanks are filled at. Less would be swamped by the rounding of the targets.
+const filling_slack = 1e-13
+
+// Targets that need no more slack than this are so far within the tolerance that the rounding in a
+// filling can't take them out of it.
+const safe_slack = 5e-10
+
+// Whether some way of filling the blanks gives a table that agrees.
+pub fn agree(targets: Partial) -> Bool {
+  slack = barrier.slack_needed(targets, safe_slack) else return false
+  slack <= safe_slack or (slack <= eigenvalue_tolerance and fill(targets) is not none)
+}
+
+// Returns the table with the greatest determinant that has these targets, or none if they
+// contradict one another.
+pub fn fill(targets: Partial) -> Matrix? {
+  filled = try fill_block(targets)
+
+  // The slack can leave a blank just past 1 or -1.
+  table = matrices.unit_symmetric(targets.size, (i, j) => {
+    targets[i][j] else filled[i][j].clamp(-1.0, 1.0)
+  })
+
+  if is_consistent(table) { table } else { none }
+}
+
+fn fill_block(targets: Partial) -> Matrix? {
+  if not partial.has_blank(targets) { return targets.map(row => row.filter_map(target => target)) }
+  found = try barrier.greatest_determinant(targets, filling_slack)
+  if found.slack > eigenvalue_tolerance { return none }
+  matrices.unit_symmetric(targets.size, (i, j) => targets[i][j] else found.table[i][j])
+}

@@ -1,0 +1,13 @@
+// Tables in which some pairs have no target.
+
+// Square and symmetric, with ones on its diagonal, and none for each blank.
+pub type Partial = List<List<F64?>>
+
+// `entry(i, j)` is only asked for i < j.
+pub fn table_of(size: Size, entry: fn(Int, Int) -> F64?) -> Partial {
+  List.filled_by(size, i => {
+    List.filled_by(size, j => if i == j { some(1.0) } else { entry(min(i, j), max(i, j)) })
+  })
+}
+
+pub fn has_blank(targets: Partial) -> Bool { targets.any(row => row.any(target => target is none)) }
