@@ -46,7 +46,7 @@ pub data Found { slack: F64, table: Matrix }
 // Returns the table for `least_slack`, or else for the least power of ten that leaves room for one.
 pub fn greatest_determinant(targets: Partial, least_slack: F64) -> Found? {
   (search, rough) = try tighten(Search.of(targets), least_slack, (_, _) => false)
-  best = search.settle(rough.point, fully_settled) else rough
+  best = search.polish(rough)
   Found { slack: search.slack, table: best.table.map(row => row.map(entry => entry.high)) }
 }
 
@@ -84,12 +84,12 @@ fn tighten(
   is_done: fn(Search, Survey) -> Bool,
 ) -> (Search, Survey)? {
   start = try search.point_at(search.terms.map(term => Precise.of(term.on_diagonal() / 4.0)))
-  var survey = try search.settle(start, roughly_settled)
+  var survey = try search.settle(start)
   for slack in slacks(least_slack) {
     if is_done(search, survey) { break }
     tighter = Search { ..search, slack }
     guess = try tighter.guess_from(search, survey)
-    survey = tighter.settle(guess, roughly_settled) else break
+    survey = tighter.settle(guess) else break
     search = tighter
   }
 
@@ -157,22 +157,32 @@ simd fn Search.curvatures(self, table: [List<Precise>]) -> List<List<Precise>> {
 }
 
 // Returns none if there's no table at this slack, or so little room that none can be found.
-fn Search.settle(self, take start: Point, decrement: F64) -> Survey? {
+fn Search.settle(self, take start: Point) -> Survey? {
   var point = start
   for _ in 0..max_steps {
     // This sum is above zero if there's any table with positive eigenvalues and these entries.
     if dot(point.weights, @aims()).high <= 0.0 { return none }
 
     survey = try @survey(point)
-    if survey.decrement <= decrement { return survey }
-    point = if survey.decrement <= roughly_settled {
-      try @moved(survey.point, survey.step, 1.0)
-    } else {
-      try @best_along(survey.point, survey.step)
-    }
+    if survey.decrement <= roughly_settled { return survey }
+    point = try @best_along(survey.point, survey.step)
   }
 
   none
+}
+
+// Takes whole steps from a roughly settled point, until only rounding is left.
+fn Search.polish(self, take rough: Survey) -> Survey {
+  var best = rough
+  for _ in 0..max_steps {
+    if best.decrement <= fully_settled { break }
+    point = @moved(best.point, best.step, 1.0) else break
+    next = @survey(point) else break
+    if not (next.decrement < best.decrement / 2.0) { break }
+    best = next
+  }
+
+  best
 }
 
 // Near the edge, weights grow as 1 / slack, so this follows their tangent on that scale.

@@ -1,5 +1,6 @@
 // Decides whether targets with blanks can all hold, and fills the blanks so as to assume the least.
 import ./barrier
+import ./blocks
 import ./matrices { Matrix }
 import ./partial { Partial }
 import ./targets as settling { eigenvalue_tolerance, is_consistent }
@@ -13,21 +14,43 @@ const safe_slack = 5e-10
 
 // Whether some way of filling the blanks gives a table that agrees.
 pub fn agree(targets: Partial) -> Bool {
-  slack = barrier.slack_needed(targets, safe_slack) else return false
+  slack = slack_needed(targets)
   slack <= safe_slack or (slack <= eigenvalue_tolerance and fill(targets) is not none)
+}
+
+fn slack_needed(targets: Partial) -> F64 {
+  var most = 0.0
+  for columns in blocks.split(targets) {
+    slack = barrier.slack_needed(matrices.block(targets, columns), safe_slack)
+    most = max(most, slack else F64.infinity())
+  }
+
+  most
 }
 
 // Returns the table with the greatest determinant that has these targets, or none if they
 // contradict one another.
 pub fn fill(targets: Partial) -> Matrix? {
-  filled = try fill_block(targets)
+  split = blocks.split(targets)
+  var tables = List<Matrix>()
+  for columns in split {
+    tables.push(try fill_block(matrices.block(targets, columns)))
+  }
 
-  // The slack can leave a blank just past 1 or -1.
-  table = matrices.unit_symmetric(targets.size, (i, j) => {
-    targets[i][j] else filled[i][j].clamp(-1.0, 1.0)
-  })
+  // Plain products are exact, but can magnify an eigenvalue that's just below zero until it's past
+  // the tolerance. Damped ones can't.
+  for damping in [1.0, 1.0 / (1.0 + eigenvalue_tolerance)] {
+    filled = blocks.fit_together(targets.size, split, tables, damping)
 
-  if is_consistent(table) { table } else { none }
+    // The slack can leave a blank just past 1 or -1.
+    table = matrices.unit_symmetric(targets.size, (i, j) => {
+      targets[i][j] else filled[i][j].clamp(-1.0, 1.0)
+    })
+
+    if is_consistent(table) { return table }
+  }
+
+  none
 }
 
 fn fill_block(targets: Partial) -> Matrix? {

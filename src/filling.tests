@@ -81,6 +81,12 @@ test "a ring that's pulled tight has one filling, and can't be pulled further" {
   expect not agree(ring(turns + [(F64(size - 1) * angle).cos() - 0.0001]))
 }
 
+// An inverse that was asymmetric in its 20th digit kept Newton's method from settling here.
+test "a tight ring with targets of 1 in it is filled" {
+  table = filled(ring([15.0, 0.0, 45.0, 75.0, 0.0, 15.0].map(angle => angle.to_radians().cos())))
+  expect table[0][3].is_near(0.5, 1e-6)
+}
+
 type Twelfths = Int where 0 <= it <= 12
 type Angles = List<Twelfths> where 3 <= it.size <= 7
 
@@ -117,4 +123,20 @@ test "the line is drawn where it is for a table" {
 
     expect agree(targets) == is_accepted
   }
+}
+
+test "targets multiply exactly along a chain, and columns that none links get 0" {
+  table = filled(partial.table_of(31, (i, j) => if j == i + 1 and j < 30 { -0.5 } else { none }))
+  for j in 0..30 {
+    for i in 0..j { expect table[i][j] == (-0.5).powi(j - i) }
+    expect table[j][30].bits() == 0.0.bits()
+  }
+}
+
+test "copies of a column don't push targets that are just within the tolerance out of it" {
+  targets = partial.table_of(12, (i, j) => {
+    if j < 3 { -0.5 - 0.45e-8 } else if i == 0 { 1.0 } else { none }
+  })
+
+  expect filled(targets)[1][11].is_near(-0.5, 1e-7)
 }

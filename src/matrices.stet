@@ -27,7 +27,7 @@ pub fn unit_symmetric(size: Size, entry: fn(Int, Int) -> F64) -> Matrix {
 }
 
 // Returns just these rows and columns.
-pub fn block(matrix: Matrix, indexes: [Int]) -> Matrix {
+pub fn block<T: Copy>(matrix: [List<T>], indexes: [Int]) -> List<List<T>> {
   indexes.map(i => indexes.map(j => matrix[i][j]))
 }
 

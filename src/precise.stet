@@ -112,14 +112,18 @@ pub simd fn Factor.of(matrix: [List<Precise>]) -> Factor? {
   Factor { rows, pivots }
 }
 
-// Returns the vector that the matrix turns into `values`.
-pub simd fn Factor.solve(self, values: [Precise]) -> List<Precise> {
+// Does to `values` what the elimination did to each column.
+simd fn Factor.eliminate(self, values: [Precise]) -> List<Precise> {
   var rest = Row.of(values)
   for i, row in @rows { rest.subtract(rest.at(i), row, i + 1) }
+  List.filled_by(values.size, i => rest.at(i))
+}
 
-  var solved = List.filled(values.size, zero)
+// Returns the vector that the matrix turns into `values`.
+pub simd fn Factor.solve(self, values: [Precise]) -> List<Precise> {
+  var solved = @eliminate(values)
   for i, row in reverse @rows {
-    var sum = rest.at(i).over(@pivots[i])
+    var sum = solved[i].over(@pivots[i])
     for j in i + 1..solved.size {
       sum = sum.gather(Precise { high: -row.highs[j], low: -row.lows[j] }.times(solved[j]))
     }
@@ -130,9 +134,24 @@ pub simd fn Factor.solve(self, values: [Precise]) -> List<Precise> {
   solved
 }
 
-pub fn Factor.inverse(self) -> List<List<Precise>> {
+// Solving for each column would leave the answer slightly asymmetric, by far more than the square
+// of its least eigenvalue.
+pub simd fn Factor.inverse(self) -> List<List<Precise>> {
   size = @rows.size
-  List.filled_by(size, i => @solve(List.filled_by(size, j => Precise.of(F64(Int(i == j))))))
+  columns = List.filled_by(size, i => {
+    @eliminate(List.filled_by(size, j => Precise.of(F64(Int(i == j)))))
+  })
+
+  var inverse = List.filled(size, List.filled(size, zero))
+  for i, column in columns {
+    divided = List.filled_by(size, k => column[k].over(@pivots[k]))
+    for j in 0..=i {
+      entry = dot(divided[i..], columns[j][i..])
+      (inverse[i][j], inverse[j][i]) = (entry, entry)
+    }
+  }
+
+  inverse
 }
 
 pub fn Factor.log_determinant(self) -> F64 { @pivots.sum(pivot => pivot.high.ln()) }
