@@ -11,6 +11,9 @@
 //
 // The cost has no least value if the targets contradict one another. Newton's equations have a
 // condition of about 1 / slack^2, which is why floats won't do.
+//
+// In a repair, some targets are *loose*. Each moves by give * weight, and adds half of
+// give * weight^2 to the cost. As the *give* shrinks, that leads to the least squares.
 import ./matrices { Matrix }
 import ./partial { Partial }
 import ./precise { Factor, Precise, dot }
@@ -18,22 +21,29 @@ import ./precise { Factor, Precise, dot }
 // Newton's decrement says how far weights are from their best. Below 1, it proves that there's a
 // table with these targets, and each further step then squares it.
 const roughly_settled = 0.25
-const fully_settled = 1e-12
+const fully_settled = 1e-11
+
+// Least squares are off by about the give, or by its square root for a target that's at the edge
+// already. It goes as low as rounding allows, which tells a slight change from none.
+const most_give = 1e-7
+const least_give = 1e-18
 
 // Each slack takes about 5 steps, and hard cases a few dozen.
 const max_steps = 200
+const max_whole_steps = 8
 
 // A target on or above the diagonal. One that's on it has half of the inverse's entry as its
 // weight.
-data Term { first: Int, second: Int, target: F64 }
+data Term { first: Int, second: Int, target: F64, is_loose: Bool }
 
-type Search { size: Size, terms: List<Term>, slack: F64 }
+type Search { size: Size, terms: List<Term>, slack: F64 = 1.0, give: F64 = 1.0 }
 
 // Weights that make an inverse with positive eigenvalues.
-type Point { weights: List<Precise>, inverse: Factor, cost: F64 }
+type Point { weights: List<Precise>, inverse: Factor, cost: Precise }
 
 // What Newton's method knows at a point.
 type Survey {
+  search: Search,
   point: Point,
   table: List<List<Precise>>,
   curvature: Factor,
@@ -41,30 +51,58 @@ type Survey {
   decrement: F64,
 }
 
-pub data Found { slack: F64, table: Matrix }
-
-// Returns the table for `least_slack`, or else for the least power of ten that leaves room for one.
-pub fn greatest_determinant(targets: Partial, least_slack: F64) -> Found? {
-  (search, rough) = try tighten(Search.of(targets), least_slack, (_, _) => false)
-  best = search.polish(rough)
-  Found { slack: search.slack, table: best.table.map(row => row.map(entry => entry.high)) }
+// Returns the table for `slack`, or else for the least power of ten that leaves room for one.
+pub fn greatest_determinant(targets: Partial, slack: F64) -> Matrix? {
+  start = try Search.of(targets, targets).start()
+  best = try start.follow(shrinking_to(slack).map(next => (next, 1.0)))
+  best.table.map(row => row.map(entry => entry.high))
 }
 
-// Returns the slack that `greatest_determinant` would reach, and is quicker.
+// Returns `least_slack` if that leaves room for a table, and otherwise the least power of ten that
+// does.
 pub fn slack_needed(targets: Partial, least_slack: F64) -> F64? {
   if not partial.has_blank(targets) {
     rows = targets.map(row => row.filter_map(target => target.map(value => Precise.of(value))))
-    return slacks(least_slack).last_where(slack => are_eigenvalues_above(rows, -slack))
+    return shrinking_to(least_slack).last_where(slack => are_eigenvalues_above(rows, -slack))
   }
 
-  (search, survey) = try tighten(Search.of(targets), least_slack, needs_no_slack)
-  if needs_no_slack(search, survey) { least_slack } else { search.slack }
+  (try Search.of(targets, targets).start()).tighten(least_slack).1
 }
 
-// A roughly settled table is so near one with the exact targets that their eigenvalues differ by
-// less than half.
-fn needs_no_slack(search: Search, survey: Survey) -> Bool {
-  are_eigenvalues_above(survey.table, 2.0 * search.slack)
+// How far a loose target moved, and the rate at which that varies with the log of both the slack
+// and the give.
+pub data Change { first: Int, second: Int, amount: F64, drift: F64 }
+pub data Changes { slack: F64, changes: List<Change> }
+
+// Finds the least squares for the targets that are blank in `held`, and the slack that it took.
+pub fn least_squares(targets: Partial, held: Partial, least_slack: F64) -> Changes? {
+  // The slack has to shrink first. If both do at once, a loose target that pulls against held ones
+  // at the edge bends the path so sharply that it takes thousands of steps.
+  (tight, needed) = (try Search.of(targets, held).start()).tighten(least_slack)
+
+  // With so little slack, rounding now and then stops the give too soon.
+  for spare in [2.0, 20.0, 200.0, 2000.0] {
+    slack = spare * needed
+    start = tight.advance(slack, 1.0) else continue
+    best = start.follow(shrinking_to(least_give).map(give => (slack, give))) else continue
+    if best.search.give <= most_give { return Changes { slack, changes: best.changes() } }
+  }
+
+  none
+}
+
+fn Survey.changes(self) -> List<Change> {
+  give = @search.give
+  tangent = @tangent(@search.slack, give)
+  var changes = List<Change>()
+  for at, term in @search.terms {
+    if not term.is_loose { continue }
+    amount = give * @point.weights[at].high
+    drift = amount - give * tangent[at].high
+    changes.push(Change { first: term.first, second: term.second, amount, drift })
+  }
+
+  changes
 }
 
 fn are_eigenvalues_above(take matrix: List<List<Precise>>, limit: F64) -> Bool {
@@ -73,47 +111,92 @@ fn are_eigenvalues_above(take matrix: List<List<Precise>>, limit: F64) -> Bool {
 }
 
 // The powers of ten from 0.1 down, and then `least`.
-fn slacks(least: F64) -> List<F64> {
-  List.filled_by(15, at => 1.0 / 10.0.powi(at + 1)).filter(slack => slack > least) + [least]
+fn shrinking_to(least: F64) -> List<F64> {
+  List.filled_by(20, at => 1.0 / 10.0.powi(at + 1)).filter(power => power > least) + [least]
 }
 
-// Shrinks the slack until it's `least_slack`, or leaves no room, or `is_done` says so.
-fn tighten(
-  take search: Search,
-  least_slack: F64,
-  is_done: fn(Search, Survey) -> Bool,
-) -> (Search, Survey)? {
-  start = try search.point_at(search.terms.map(term => Precise.of(term.on_diagonal() / 4.0)))
-  var survey = try search.settle(start)
-  for slack in slacks(least_slack) {
-    if is_done(search, survey) { break }
-    tighter = Search { ..search, slack }
-    guess = try tighter.guess_from(search, survey)
-    survey = tighter.settle(guess) else break
-    search = tighter
+// Shrinks the slack for as long as there's room, and returns the least that there's room for. It
+// stops early if the table is plainly inside the edge.
+fn Survey.tighten(take self, least_slack: F64) -> (Survey, F64) {
+  var survey = self
+  for slack in shrinking_to(least_slack) {
+    // A roughly settled table is so near one with the exact targets that their eigenvalues differ
+    // by less than half.
+    if are_eigenvalues_above(survey.table, 2.0 * survey.search.slack) {
+      return (survey, least_slack)
+    }
+
+    survey = survey.advance(slack, 1.0) else break
   }
 
-  (search, survey)
+  (survey, survey.search.slack)
+}
+
+// Takes each slack and give in turn, and settles fully at the last one that rounding allows.
+fn Survey.follow(take self, stages: [(F64, F64)]) -> Survey? {
+  var passed: List<(Search, Point)> = [(@search, @point)]
+  var survey = self
+  for (slack, give) in stages {
+    survey = survey.advance(slack, give) else break
+    passed.push((survey.search, survey.point))
+  }
+
+  for (search, point) in reverse passed {
+    if search.settle_fully(point) is some(best) { return best }
+  }
+
+  none
+}
+
+fn Search.start(self) -> Survey? {
+  @settle(try @point_at(@terms.map(term => Precise.of(term.on_diagonal() / 4.0))))
+}
+
+// Settles at another slack and give. Near the edge, weights grow as 1 over those, so it starts by
+// following their tangent on that scale.
+fn Survey.advance(self, slack: F64, give: F64) -> Survey? {
+  next = Search { ..@search, slack, give }
+  step = @tangent(stretch(@search.slack, slack), stretch(@search.give, give))
+  start = try next.point_at(@point.weights)
+  next.settle(next.best_along(start, step) else start)
+}
+
+fn stretch(from: F64, to: F64) -> F64 { (from - to) * from / to }
+
+// How the settled weights change, to first order, as the slack and the give fall by these amounts.
+fn Survey.tangent(self, slack: F64, give: F64) -> List<Precise> {
+  @curvature.solve(List.filled_by(@search.terms.size, at => {
+    @search.terms[at].excess(@point.weights[at], slack, give)
+  }))
 }
 
 fn Term.on_diagonal(self) -> F64 {
   if @first == @second { 1.0 } else { 0.0 }
 }
 
-fn Search.of(targets: Partial) -> Search {
+fn Search.of(targets: Partial, held: Partial) -> Search {
   var terms = List<Term>()
   for first, row in targets {
     for second in first..row.size {
-      if row[second] is some(target) { terms.push(Term { first, second, target }) }
+      if row[second] is some(target) {
+        terms.push(Term { first, second, target, is_loose: held[first][second] is none })
+      }
     }
   }
 
-  Search { size: targets.size, terms, slack: 1.0 }
+  Search { size: targets.size, terms }
+}
+
+// How far the term's entry should be above its target.
+fn Term.excess(self, weight: Precise, slack: F64, give: F64) -> Precise {
+  if @is_loose { weight.scaled(give) } else { Precise.of(@on_diagonal() * slack) }
 }
 
 // The entries that the table should have.
-fn Search.aims(self) -> List<Precise> {
-  @terms.map(term => Precise.of(term.target).plus(Precise.of(term.on_diagonal() * @slack)))
+fn Search.aims(self, weights: [Precise]) -> List<Precise> {
+  List.filled_by(@terms.size, at => {
+    Precise.of(@terms[at].target).plus(@terms[at].excess(weights[at], @slack, @give))
+  })
 }
 
 fn Search.point_at(self, take weights: List<Precise>) -> Point? {
@@ -123,20 +206,24 @@ fn Search.point_at(self, take weights: List<Precise>) -> Point? {
   }
 
   inverse = try Factor.of(rows)
-  cost = dot(weights, @aims()).high - inverse.log_determinant() / 2.0
+
+  // The aims would count all of give * weight^2 for a loose target, and only half belongs.
+  halved = weights.map(weight => weight.scaled(0.5))
+  cost = dot(weights, @aims(halved)).minus(Precise.of(inverse.log_determinant() / 2.0))
   Point { weights, inverse, cost }
 }
 
 fn Search.survey(self, take point: Point) -> Survey? {
   table = point.inverse.inverse()
   curvature = try Factor.of(@curvatures(table))
-  aims = @aims()
+  aims = @aims(point.weights)
   misses = List.filled_by(@terms.size, at => {
     table[@terms[at].first][@terms[at].second].minus(aims[at])
   })
 
   step = curvature.solve(misses)
-  Survey { decrement: (2.0 * dot(step, misses).high).abs().sqrt(), point, table, curvature, step }
+  decrement = (2.0 * dot(step, misses).high).abs().sqrt()
+  Survey { search: self, decrement, point, table, curvature, step }
 }
 
 // The upper triangle of the cost's second derivatives.
@@ -150,6 +237,7 @@ simd fn Search.curvatures(self, table: [List<Precise>]) -> List<List<Precise>> {
         a[other.first].times(b[other.second]).plus(a[other.second].times(b[other.first]))
     }
 
+    if term.is_loose { row[at] = row[at].plus(Precise.of(@give)) }
     rows.push(row)
   }
 
@@ -160,9 +248,7 @@ simd fn Search.curvatures(self, table: [List<Precise>]) -> List<List<Precise>> {
 fn Search.settle(self, take start: Point) -> Survey? {
   var point = start
   for _ in 0..max_steps {
-    // This sum is above zero if there's any table with positive eigenvalues and these entries.
-    if dot(point.weights, @aims()).high <= 0.0 { return none }
-
+    if @is_refuted_by(point.weights) { return none }
     survey = try @survey(point)
     if survey.decrement <= roughly_settled { return survey }
     point = try @best_along(survey.point, survey.step)
@@ -171,26 +257,27 @@ fn Search.settle(self, take start: Point) -> Survey? {
   none
 }
 
-// Takes whole steps from a roughly settled point, until only rounding is left.
-fn Search.polish(self, take rough: Survey) -> Survey {
-  var best = rough
-  for _ in 0..max_steps {
-    if best.decrement <= fully_settled { break }
-    point = @moved(best.point, best.step, 1.0) else break
-    next = @survey(point) else break
-    if not (next.decrement < best.decrement / 2.0) { break }
-    best = next
+// The weights and the entries of any table with positive eigenvalues have a dot product above zero.
+// A loose entry is at most 2 in size, so this gives it its best chance.
+fn Search.is_refuted_by(self, weights: [Precise]) -> Bool {
+  var entries = @aims(weights)
+  for at, term in @terms {
+    if term.is_loose { entries[at] = Precise.of(2.0.copysign(weights[at].high)) }
   }
 
-  best
+  dot(weights, entries).high <= 0.0
 }
 
-// Near the edge, weights grow as 1 / slack, so this follows their tangent on that scale.
-fn Search.guess_from(self, previous: Search, survey: Survey) -> Point? {
-  stretch = (previous.slack - @slack) * previous.slack / @slack
-  step = survey.curvature.solve(@terms.map(term => Precise.of(term.on_diagonal() * stretch)))
-  start = try @point_at(survey.point.weights)
-  @best_along(start, step) else start
+// Takes whole steps from a roughly settled point.
+fn Search.settle_fully(self, take start: Point) -> Survey? {
+  var point = start
+  for _ in 0..max_whole_steps {
+    survey = try @survey(point)
+    if survey.decrement <= fully_settled { return survey }
+    point = try @moved(survey.point, survey.step, 1.0)
+  }
+
+  none
 }
 
 // Tries twice the step, and then halves it for as long as that helps. Returns none if no length
@@ -199,7 +286,7 @@ fn Search.best_along(self, start: Point, step: [Precise]) -> Point? {
   var best: Point? = none
   for halvings in -1..30 {
     if @moved(start, step, 0.5.powi(halvings)) is some(next)
-        and next.cost < (best?.cost else start.cost) {
+        and next.cost.minus(best?.cost else start.cost).high < 0.0 {
       best = next
     } else if best is not none {
       break

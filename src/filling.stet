@@ -5,18 +5,28 @@ import ./matrices { Matrix }
 import ./partial { Partial }
 import ./targets as settling { eigenvalue_tolerance, is_consistent }
 
-// The slack that blanks are filled at. Less would be swamped by the rounding of the targets.
-const filling_slack = 1e-13
+// Less slack than this would be lost in the rounding of the targets.
+const least_slack = 1e-15
 
-// Targets that need no more slack than this are so far within the tolerance that the rounding in a
-// filling can't take them out of it.
-const safe_slack = 5e-10
+// Rounding or a repair can leave targets just past the edge. With barely the slack that they need,
+// their last digits would decide the blanks, so they get this many times as much.
+const spare_slack = 10_000.0
+
+// Targets that need no more slack than this are so far within the tolerance that a repair has room
+// to work around them. Its search is sure to reach 1e-9, and then takes twice that.
+pub const safe_slack = 9e-10
+
+// For targets that need more. It covers such a repair, and leaves room to round the filling.
+const wide_slack = 3e-9
 
 // Whether some way of filling the blanks gives a table that agrees.
 pub fn agree(targets: Partial) -> Bool {
   slack = slack_needed(targets)
   slack <= safe_slack or (slack <= eigenvalue_tolerance and fill(targets) is not none)
 }
+
+// Whether the targets agree with room to spare, as any must that a repair has to work around.
+pub fn safely_agree(targets: Partial) -> Bool { slack_needed(targets) <= safe_slack }
 
 fn slack_needed(targets: Partial) -> F64 {
   var most = 0.0
@@ -55,7 +65,10 @@ pub fn fill(targets: Partial) -> Matrix? {
 
 fn fill_block(targets: Partial) -> Matrix? {
   if not partial.has_blank(targets) { return targets.map(row => row.filter_map(target => target)) }
-  found = try barrier.greatest_determinant(targets, filling_slack)
-  if found.slack > eigenvalue_tolerance { return none }
-  matrices.unit_symmetric(targets.size, (i, j) => targets[i][j] else found.table[i][j])
+  needed = try barrier.slack_needed(targets, least_slack)
+  if needed > eigenvalue_tolerance { return none }
+
+  slack = if needed > safe_slack { wide_slack } else { min(needed * spare_slack, safe_slack) }
+  found = try barrier.greatest_determinant(targets, slack)
+  matrices.unit_symmetric(targets.size, (i, j) => targets[i][j] else found[i][j])
 }

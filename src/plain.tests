@@ -86,20 +86,32 @@ pub fn distance(a: [List<F64>], b: [List<F64>]) -> F64 {
   sum.sqrt()
 }
 
-// Jacobi's method, which turns each pair of axes until the entry between them is zero.
 pub fn lowest_eigenvalue(symmetric: [List<F64>]) -> F64 {
-  var rows = copy symmetric
+  eigenvalues_and_vectors(symmetric).0.min() else F64.infinity()
+}
+
+fn without_negative_eigenvalues(symmetric: [List<F64>]) -> List<List<F64>> {
+  (values, vectors) = eigenvalues_and_vectors(symmetric)
+  scaled = vectors.map(row => List.filled_by(row.size, k => row[k] * max(values[k], 0.0).sqrt()))
+  scaled.map(a => scaled.map(b => dot(a, b)))
+}
+
+// Jacobi's method, which turns each pair of axes until the entry between them is zero. The vectors
+// are the columns of the matrix that it returns.
+fn eigenvalues_and_vectors(symmetric: [List<F64>]) -> (List<F64>, List<List<F64>>) {
+  size = symmetric.size
+  var rows = symmetric + all_pairs(size, 0.0)
   for _ in 0..12 {
-    for p in 0..rows.size {
-      for q in p + 1..rows.size {
-        if rows[p][q] == 0.0 { continue }
+    for p in 0..size {
+      for q in p + 1..size {
+        if rows[p][q].abs() < 1e-20 { continue }
         angle = (2.0 * rows[p][q] / (rows[p][p] - rows[q][q])).atan() / 2.0
         (cos, sin) = (angle.cos(), angle.sin())
         for edit row in rows {
           (row[p], row[q]) = (cos * row[p] + sin * row[q], cos * row[q] - sin * row[p])
         }
 
-        for at in 0..rows.size {
+        for at in 0..size {
           (x, y) = (rows[p][at], rows[q][at])
           (rows[p][at], rows[q][at]) = (cos * x + sin * y, cos * y - sin * x)
         }
@@ -107,7 +119,7 @@ pub fn lowest_eigenvalue(symmetric: [List<F64>]) -> F64 {
     }
   }
 
-  List.filled_by(rows.size, i => rows[i][i]).min() else F64.infinity()
+  (List.filled_by(size, i => rows[i][i]), copy rows[size..])
 }
 
 // Gauss-Jordan elimination, for a matrix whose eigenvalues are all above zero.
@@ -145,4 +157,25 @@ pub fn with_blanks(targets: [List<F64>], edit rng: random.Rng) -> List<List<F64?
   }
 
   kept
+}
+
+// Finds the least squares by alternating between the tables that have the firm targets and those
+// that agree (ADMM). Blanks get any value. Returns none if it doesn't settle, as can happen
+// when some targets are at the edge.
+pub fn repaired(targets: [List<F64?>], firm: [List<F64?>]) -> List<List<F64>>? {
+  size = targets.size
+  var agreeing = all_pairs(size, 0.0), debt = List.filled(size, List.filled(size, 0.0))
+  for _ in 0..1000 {
+    wanted = table_of(size, (i, j) => {
+      free = agreeing[i][j] - debt[i][j]
+      firm[i][j] else ((free + (targets[i][j] else free)) / 2.0)
+    })
+
+    sum = List.filled_by(size, i => List.filled_by(size, j => wanted[i][j] + debt[i][j]))
+    previous = replace(edit agreeing, without_negative_eigenvalues(sum))
+    debt = List.filled_by(size, i => List.filled_by(size, j => sum[i][j] - agreeing[i][j]))
+    if distance(agreeing, wanted) + distance(agreeing, previous) < 1e-11 { return agreeing }
+  }
+
+  none
 }
