@@ -105,9 +105,10 @@ fn Survey.changes(self) -> List<Change> {
   changes
 }
 
-fn are_eigenvalues_above(take matrix: List<List<Precise>>, limit: F64) -> Bool {
-  for i, edit row in matrix { row[i] = row[i].minus(Precise.of(limit)) }
-  Factor.of(matrix) is not none
+fn are_eigenvalues_above(matrix: [List<Precise>], limit: F64) -> Bool {
+  var shifted = copy matrix
+  for i, edit row in shifted { row[i] = row[i].minus(Precise.of(limit)) }
+  Factor.of(shifted) is not none
 }
 
 // The powers of ten from 0.1 down, and then `least`.
@@ -155,9 +156,9 @@ fn Search.start(self) -> Survey? {
 // Settles at another slack and give. Near the edge, weights grow as 1 over those, so it starts by
 // following their tangent on that scale.
 fn Survey.advance(self, slack: F64, give: F64) -> Survey? {
-  next = Search { ..@search, slack, give }
+  next = Search { ..copy @search, slack, give }
   step = @tangent(stretch(@search.slack, slack), stretch(@search.give, give))
-  start = try next.point_at(@point.weights)
+  start = try next.point_at(copy @point.weights)
   next.settle(next.best_along(start, step) else start)
 }
 

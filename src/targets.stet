@@ -1,4 +1,5 @@
 // Decides whether a table of target correlations can be used, and repairs it if the caller asks.
+import ./conflicts { are_columns }
 import ./matrices { Matrix, dot, is_square, is_table }
 import ./nearest
 import ./refusal { Refusal }
@@ -120,49 +121,12 @@ pub fn is_consistent(targets: Matrix) -> Bool {
   true
 }
 
-// At the very edge of the tolerance, rounding can make a column look needed until another has been
-// left out. So this goes on until a whole pass finds none to spare.
 fn conflicting_columns(requested: [List<F64>]) -> List<Int> {
   proved require is_square(requested, requested.size)
   claim if not agree(requested) { is_conflict(requested, result) }
 
-  var columns = List.filled_by(requested.size, column => column)
-  prove identical(among(requested, columns), mirrored(requested))
-  loop {
-    decreases columns.size
-
-    // The columns that are left still hold the contradiction.
-    invariant agree(requested) or not agree_among(requested, columns)
-
-    needed = without_spares(requested, columns)
-    if needed.size == columns.size { return columns }
-    columns = needed
-  }
-}
-
-// Leaves out each column that the contradiction doesn't need, from the last to the first.
-fn without_spares(requested: [List<F64>], columns: [Int]) -> List<Int> {
-  proved require is_square(requested, requested.size), are_columns(columns, requested.size)
-  claim are_columns(result, requested.size) and result.size <= columns.size
-  claim agree_among(requested, columns) or not agree_among(requested, result)
-  claim if result.size == columns.size {
-    every at in 0..columns.size { agree_among(requested, columns.without(at)) }
-  }
-
-  var needed = copy columns
-  for suspect in reverse 0..columns.size {
-    invariant are_columns(needed, requested.size) and suspect <= needed.size <= columns.size
-    invariant if needed.size == columns.size {
-      needed == columns
-        and every at in suspect..columns.size { agree_among(requested, columns.without(at)) }
-    }
-
-    var others = copy needed
-    others.remove(suspect)
-    if not agree_among(requested, others) { needed = others }
-  }
-
-  needed
+  prove identical(among(requested, range_list(0, requested.size)), mirrored(requested))
+  conflicts.needed_columns(requested, agree_among)
 }
 
 // Whether the targets among just these columns can all hold.
@@ -307,11 +271,4 @@ spec fn is_conflict(requested: [List<F64>], columns: [Int]) -> Bool {
     and are_columns(columns, requested.size)
     and not agree_among(requested, columns)
     and every at in 0..columns.size { agree_among(requested, columns.without(at)) }
-}
-
-// Some of a table's columns, each once, from the lowest up.
-spec fn are_columns(columns: [Int], size: Int) -> Bool {
-  columns.size <= size and every at, column in columns {
-    0 <= column < size and every earlier in 0..at { columns[earlier] < column }
-  }
 }
