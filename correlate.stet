@@ -5,6 +5,7 @@ pub module
 
 import random { Rng }
 import ./src/arranging { arranged_ranks, can_join, is_fault_of_join }
+import ./src/beliefs as believing
 import ./src/matrices { is_table }
 import ./src/ranks {
   can_rank, centered_ranks, correlations, has_nan_at, is_report, ranks_move_with_values, varies,
@@ -18,6 +19,8 @@ pub type Joined<Row> = arranging.Joined<Row>
 pub type Ranking = ranks.Ranking
 pub type Unordered = ranks.Unordered
 pub type Refusal = refusal.Refusal
+pub type Flaw = refusal.Flaw
+pub type Belief = believing.Belief
 pub type OnContradiction = settling.OnContradiction
 pub type Repair = settling.Repair
 pub type Settled = settling.Settled
@@ -187,6 +190,12 @@ pub fn repair(targets: [List<F64>]) -> Settled fails Refusal uses nothing {
   claim terminates
 
   settling.settle(targets, :repair)
+}
+
+// Like `repair`, for beliefs about this many columns. Only those that aren't firm can change. Each
+// pair that no belief names is then filled so as to assume the least, and isn't listed.
+pub fn repair_beliefs(column_count: Size, beliefs: [Belief]) -> Settled fails Refusal uses nothing {
+  believing.settle(column_count, beliefs, :repair)
 }
 
 // What `arrange` promises, in the terms of a single target.

@@ -461,6 +461,10 @@ test "each message names the place that it's about" {
     (:diagonal_not_one(1), "the target for column 1 with itself isn't 1"),
     (:not_symmetric(1, 2), "columns 1 and 2 have two different targets"),
     (:contradictory([0, 2, 3]), "the targets among columns [0, 2, 3] contradict one another"),
+    (:invalid_belief(1, :no_such_column), "belief 1 names a column that isn't there"),
+    (:invalid_belief(1, :same_column), "belief 1 names a column with itself"),
+    (:invalid_belief(1, :repeated_pair), "belief 1 names the same pair as an earlier one"),
+    (:invalid_belief(1, :out_of_range), "belief 1 has a target that isn't a number from -1 to 1"),
   ]
 
   for (reason, message) in cases { expect "{reason}" == message }

@@ -21,6 +21,10 @@ const wide_slack = 3e-9
 
 // Whether some way of filling the blanks gives a table that agrees.
 pub fn agree(targets: Partial) -> Bool {
+  if not partial.has_blank(targets) {
+    return is_consistent(partial.filled_from(targets, (_, _) => 0.0))
+  }
+
   slack = slack_needed(targets)
   slack <= safe_slack or (slack <= eigenvalue_tolerance and fill(targets) is not none)
 }
@@ -53,10 +57,7 @@ pub fn fill(targets: Partial) -> Matrix? {
     filled = blocks.fit_together(targets.size, split, tables, damping)
 
     // The slack can leave a blank just past 1 or -1.
-    table = matrices.unit_symmetric(targets.size, (i, j) => {
-      targets[i][j] else filled[i][j].clamp(-1.0, 1.0)
-    })
-
+    table = partial.filled_from(targets, (i, j) => filled[i][j].clamp(-1.0, 1.0))
     if is_consistent(table) { return table }
   }
 
@@ -64,11 +65,11 @@ pub fn fill(targets: Partial) -> Matrix? {
 }
 
 fn fill_block(targets: Partial) -> Matrix? {
-  if not partial.has_blank(targets) { return targets.map(row => row.filter_map(target => target)) }
+  if not partial.has_blank(targets) { return partial.filled_from(targets, (_, _) => 0.0) }
   needed = try barrier.slack_needed(targets, least_slack)
   if needed > eigenvalue_tolerance { return none }
 
   slack = if needed > safe_slack { wide_slack } else { min(needed * spare_slack, safe_slack) }
   found = try barrier.greatest_determinant(targets, slack)
-  matrices.unit_symmetric(targets.size, (i, j) => targets[i][j] else found[i][j])
+  partial.filled_from(targets, (i, j) => found[i][j])
 }

@@ -1,4 +1,5 @@
 // Tables in which some pairs have no target.
+import ./matrices { Matrix }
 
 // Square and symmetric, with ones on its diagonal, and none for each blank.
 pub type Partial = List<List<F64?>>
@@ -14,4 +15,9 @@ pub fn has_blank(targets: Partial) -> Bool { targets.any(row => row.any(target =
 
 pub fn set(edit targets: Partial, first: Int, second: Int, target: F64?) {
   (targets[first][second], targets[second][first]) = (target, target)
+}
+
+// `blank(i, j)` is only asked for i < j.
+pub fn filled_from(targets: Partial, blank: fn(Int, Int) -> F64) -> Matrix {
+  matrices.unit_symmetric(targets.size, (i, j) => targets[i][j] else blank(i, j))
 }

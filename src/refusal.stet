@@ -1,4 +1,4 @@
-// Why a request was turned down. Columns and rows count from 0.
+// Why a request was turned down. Columns, rows and beliefs count from 0.
 pub type Refusal =
   // The value in this column and row is or holds a NaN, so it has no rank.
   | unordered(Int, Int)
@@ -14,6 +14,15 @@ pub type Refusal =
   | not_symmetric(Int, Int)
   // The targets among these columns can't all hold. Without any one of them, the rest could.
   | contradictory(List<Int>)
+  // The belief at this place in the list can't be used.
+  | invalid_belief(Int, Flaw)
+
+pub table Flaw   | problem: Str {
+  no_such_column | "names a column that isn't there"
+  same_column    | "names a column with itself"
+  repeated_pair  | "names the same pair as an earlier one"
+  out_of_range   | "has a target that isn't a number from -1 to 1"
+}
 
 Refusal is Shown {
   fn text(self) -> Text {
@@ -25,6 +34,7 @@ Refusal is Shown {
       :diagonal_not_one(column) => "the target for column {column} with itself isn't 1"
       :not_symmetric(a, b) => "columns {a} and {b} have two different targets"
       :contradictory(columns) => "the targets among columns {columns} contradict one another"
+      :invalid_belief(at, flaw) => "belief {at} {flaw.problem}"
     }
   }
 }

@@ -149,7 +149,7 @@ fn among(requested: [List<F64>], columns: [Int]) -> Matrix {
   matrices.unit_symmetric(columns.size, (i, j) => requested[columns[i]][columns[j]])
 }
 
-fn nearest_consistent(targets: Matrix) -> Matrix {
+pub fn nearest_consistent(targets: Matrix) -> Matrix {
   proved require is_table(targets)
   claim result.size == targets.size and is_table(result) and is_consistent(result)
 
@@ -167,7 +167,7 @@ fn nearest_consistent(targets: Matrix) -> Matrix {
   found
 }
 
-fn changes(before: [List<F64>], after: [List<F64>]) -> List<Repair> {
+pub fn changes(before: [List<F64>], after: [List<F64>]) -> List<Repair> {
   proved require is_square(before, before.size), is_square(after, before.size)
   claim lists_changes(result, before, after)
 
@@ -260,7 +260,7 @@ pub spec fn is_fault_in(refusal: Refusal, requested: [List<F64>]) -> Bool {
     :not_symmetric(i, j) =>
       0 <= i < j < size and not is_rounding_of(requested[i][j], requested[j][i])
     :contradictory(columns) => is_well_formed(requested) and is_conflict(requested, columns)
-    :wrong_shape | :uneven(_) | :unordered(_, _) => false
+    :wrong_shape | :uneven(_) | :unordered(_, _) | :invalid_belief(_, _) => false
   }
 }
 
