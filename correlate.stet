@@ -13,9 +13,12 @@ import ./src/ranks {
 }
 import ./src/refusal
 import ./src/reordering { column_of, is_reordering, keeps_values }
+import ./src/shortfalls
 import ./src/targets as settling { agree, can_settle, is_consistent, is_fault_in, lists_changes }
 
 pub type Joined<Row> = arranging.Joined<Row>
+pub type JoinedBeliefs<Row> = shortfalls.JoinedBeliefs<Row>
+pub type Shortfall = shortfalls.Shortfall
 pub type Ranking = ranks.Ranking
 pub type Unordered = ranks.Unordered
 pub type Refusal = refusal.Refusal
@@ -190,6 +193,31 @@ pub fn repair(targets: [List<F64>]) -> Settled fails Refusal uses nothing {
   claim terminates
 
   settling.settle(targets, :repair)
+}
+
+// Like `join`, from beliefs about just some pairs of columns. The rows are those that `join` gives
+// for the returned targets, and each belief that they miss is listed.
+pub fn join_beliefs<T: Ordered + Copy>(
+  columns: [List<T>],
+  beliefs: [Belief],
+  edit rng: Rng,
+  on_contradiction: OnContradiction = :refuse,
+) -> JoinedBeliefs<List<T>> fails Refusal uses nothing {
+  settled = believing.settle(columns.size, beliefs, on_contradiction)
+  joined = join(columns, settled.targets, edit rng)
+  shortfalls.report(beliefs, settled, joined)
+}
+
+// Like `join_beliefs`, with the columns and the rows of `arrange`.
+pub fn arrange_beliefs(
+  columns: [Ranking],
+  beliefs: [Belief],
+  edit rng: Rng,
+  on_contradiction: OnContradiction = :refuse,
+) -> JoinedBeliefs<List<Int>> fails Refusal uses nothing {
+  settled = believing.settle(columns.size, beliefs, on_contradiction)
+  plan = arrange(columns, settled.targets, edit rng)
+  shortfalls.report(beliefs, settled, plan)
 }
 
 // Like `repair`, for beliefs about this many columns. Only those that aren't firm can change. Each
