@@ -5,7 +5,7 @@ pub module
 
 import random { Rng }
 import ./src/arranging { arranged_ranks, can_join, is_fault_of_join }
-import ./src/beliefs as believing
+import ./src/beliefs as believing { is_settlement }
 import ./src/matrices { is_table }
 import ./src/ranks {
   can_rank, centered_ranks, correlations, has_nan_at, is_report, ranks_move_with_values, varies,
@@ -13,12 +13,12 @@ import ./src/ranks {
 }
 import ./src/refusal
 import ./src/reordering { column_of, is_reordering, keeps_values }
-import ./src/shortfalls
+import ./src/shortfalls as missing { lists_shortfalls }
 import ./src/targets as settling { agree, can_settle, is_consistent, is_fault_in, lists_changes }
 
 pub type Joined<Row> = arranging.Joined<Row>
-pub type JoinedBeliefs<Row> = shortfalls.JoinedBeliefs<Row>
-pub type Shortfall = shortfalls.Shortfall
+pub type JoinedBeliefs<Row> = missing.JoinedBeliefs<Row>
+pub type Shortfall = missing.Shortfall
 pub type Ranking = ranks.Ranking
 pub type Unordered = ranks.Unordered
 pub type Refusal = refusal.Refusal
@@ -203,9 +203,56 @@ pub fn join_beliefs<T: Ordered + Copy>(
   edit rng: Rng,
   on_contradiction: OnContradiction = :refuse,
 ) -> JoinedBeliefs<List<T>> fails Refusal uses nothing {
-  settled = believing.settle(columns.size, beliefs, on_contradiction)
-  joined = join(columns, settled.targets, edit rng)
-  shortfalls.report(beliefs, settled, joined)
+  claim if succeeds {
+    every row in result.rows { row.size == columns.size }
+  }
+
+  claim if succeeds {
+    every i, column in columns { is_permutation(column_of(result.rows, i), column) }
+  }
+
+  claim if succeeds {
+    identical(
+      result.achieved,
+      correlations(range_list(0, columns.size).map(i => centered_ranks(column_of(result.rows, i)))),
+    )
+  }
+
+  claim if succeeds {
+    is_report(result.achieved, columns.map(column => varies(column)))
+  }
+
+  claim if succeeds {
+    is_settlement(columns.size, beliefs, result.targets, result.repairs)
+  }
+
+  claim if succeeds and (on_contradiction is :refuse or believing.agree(columns.size, beliefs)) {
+    result.repairs.is_empty()
+  }
+
+  claim if succeeds {
+    lists_shortfalls(result.shortfalls, beliefs, result.targets, result.achieved)
+  }
+
+  claim succeeds
+    == ((every column in columns { can_rank(column) and column.size == columns[0].size })
+      and believing.can_settle(columns.size, beliefs, on_contradiction))
+  claim if fails refusal {
+    match refusal {
+      :unordered(column, row) => 0 <= column < columns.size and has_nan_at(columns[column], row)
+      :uneven(at) => 0 <= at < columns.size and columns[at].size != columns[0].size
+      else => believing.is_fault_in(refusal, columns.size, beliefs)
+    }
+  }
+
+  claim if fails { identical(rng, old rng) }
+  claim terminates
+
+  Settled { targets, repairs } = believing.settle(columns.size, beliefs, on_contradiction)
+  proof settling.stays_settled(targets)
+  Joined { rows, achieved, .. } = join(columns, targets, edit rng)
+  shortfalls = missing.find(beliefs, targets, achieved)
+  JoinedBeliefs { rows, achieved, targets, repairs, shortfalls }
 }
 
 // Like `join_beliefs`, with the columns and the rows of `arrange`.
@@ -215,14 +262,63 @@ pub fn arrange_beliefs(
   edit rng: Rng,
   on_contradiction: OnContradiction = :refuse,
 ) -> JoinedBeliefs<List<Int>> fails Refusal uses nothing {
-  settled = believing.settle(columns.size, beliefs, on_contradiction)
-  plan = arrange(columns, settled.targets, edit rng)
-  shortfalls.report(beliefs, settled, plan)
+  claim if succeeds {
+    every row in result.rows { row.size == columns.size }
+  }
+
+  claim if succeeds {
+    every i, column in columns { is_reordering(column_of(result.rows, i), column.size()) }
+  }
+
+  claim if succeeds {
+    identical(result.achieved, correlations(arranged_ranks(columns, result.rows)))
+  }
+
+  claim if succeeds { is_report(result.achieved, varying(columns)) }
+  claim if succeeds {
+    is_settlement(columns.size, beliefs, result.targets, result.repairs)
+  }
+
+  claim if succeeds and (on_contradiction is :refuse or believing.agree(columns.size, beliefs)) {
+    result.repairs.is_empty()
+  }
+
+  claim if succeeds {
+    lists_shortfalls(result.shortfalls, beliefs, result.targets, result.achieved)
+  }
+
+  claim succeeds
+    == ((every column in columns { column.size() == columns[0].size() })
+      and believing.can_settle(columns.size, beliefs, on_contradiction))
+  claim if fails refusal {
+    match refusal {
+      :uneven(at) => 0 <= at < columns.size and columns[at].size() != columns[0].size()
+      else => believing.is_fault_in(refusal, columns.size, beliefs)
+    }
+  }
+
+  claim if fails { identical(rng, old rng) }
+  claim terminates
+
+  Settled { targets, repairs } = believing.settle(columns.size, beliefs, on_contradiction)
+  proof settling.stays_settled(targets)
+  Joined { rows, achieved, .. } = arrange(columns, targets, edit rng)
+  shortfalls = missing.find(beliefs, targets, achieved)
+  JoinedBeliefs { rows, achieved, targets, repairs, shortfalls }
 }
 
 // Like `repair`, for beliefs about this many columns. Only those that aren't firm can change. Each
 // pair that no belief names is then filled so as to assume the least, and isn't listed.
 pub fn repair_beliefs(column_count: Size, beliefs: [Belief]) -> Settled fails Refusal uses nothing {
+  claim if succeeds {
+    is_settlement(column_count, beliefs, result.targets, result.repairs)
+  }
+
+  claim if succeeds and believing.agree(column_count, beliefs) { result.repairs.is_empty() }
+  claim succeeds == believing.can_settle(column_count, beliefs, :repair)
+  claim if fails refusal { believing.is_fault_in(refusal, column_count, beliefs) }
+  claim terminates
+
   believing.settle(column_count, beliefs, :repair)
 }
 

@@ -1,7 +1,7 @@
 // A generic function's claims are proved for the types that it's called with. These calls choose
 // them, and the package's users can't import this file.
 import random { Rng }
-import ./correlate { Joined, OnContradiction }
+import ./correlate { Belief, Joined, JoinedBeliefs, OnContradiction }
 
 pub fn join_ints(
   columns: [List<Int>],
@@ -28,4 +28,22 @@ pub fn pair_floats_with_ints(
   edit rng: Rng,
 ) -> Joined<(F64, Int)> {
   correlate.join_pair(first, second, target, edit rng)
+}
+
+pub fn join_ints_from_beliefs(
+  columns: [List<Int>],
+  beliefs: [Belief],
+  edit rng: Rng,
+  on_contradiction: OnContradiction,
+) -> JoinedBeliefs<List<Int>> {
+  correlate.join_beliefs(columns, beliefs, edit rng, on_contradiction)
+}
+
+pub fn join_floats_from_beliefs(
+  columns: [List<F64>],
+  beliefs: [Belief],
+  edit rng: Rng,
+  on_contradiction: OnContradiction,
+) -> JoinedBeliefs<List<F64>> {
+  correlate.join_beliefs(columns, beliefs, edit rng, on_contradiction)
 }

@@ -33,7 +33,7 @@ pub fn reordered(beliefs: [Belief], edit rng: Rng) -> List<Belief> {
   turned
 }
 
-fn changes(settled: Settled) -> List<(Int, Int, F64, F64)> {
+fn listed(settled: Settled) -> List<(Int, Int, F64, F64)> {
   settled.repairs.map(r => (r.first, r.second, r.requested, r.repaired.round_to(4)))
 }
 
@@ -75,7 +75,7 @@ test "a ring that can't close is refused or repaired, and a belief outside it is
   expect settle(5, beliefs, :refuse) fails :contradictory([0, 1, 2, 3])
 
   settled = settle(5, beliefs, :repair)
-  expect changes(settled)
+  expect listed(settled)
     == [(0, 1, 0.9, 0.7071), (0, 3, -0.9, -0.7071), (1, 2, 0.9, 0.7071), (2, 3, 0.9, 0.7071)]
   expect settled.targets[0][4] == 0.2
   expect [(0, 2), (1, 3), (2, 4), (1, 4), (3, 4)].map(((i, j)) => settled.targets[i][j].round_to(4))
@@ -92,9 +92,9 @@ fn opposed(firm_count: Int) -> Settled {
 }
 
 test "a repair falls on the beliefs that aren't firm" {
-  expect changes(opposed(0)) == [(0, 1, -0.9, -0.5), (0, 2, -0.9, -0.5), (1, 2, -0.9, -0.5)]
-  expect changes(opposed(1)) == [(0, 2, -0.9, -0.2236), (1, 2, -0.9, -0.2236)]
-  expect changes(opposed(2)) == [(1, 2, -0.9, 0.62)]
+  expect listed(opposed(0)) == [(0, 1, -0.9, -0.5), (0, 2, -0.9, -0.5), (1, 2, -0.9, -0.5)]
+  expect listed(opposed(1)) == [(0, 2, -0.9, -0.2236), (1, 2, -0.9, -0.2236)]
+  expect listed(opposed(2)) == [(1, 2, -0.9, 0.62)]
   expect opposed(3) fails :contradictory([0, 1, 2])
 }
 
@@ -104,7 +104,7 @@ test "a firm 1 is accepted, and makes its columns alike" {
 
   more = beliefs[..] + [loose(1, 2, 0.2)]
   expect settle(3, more, :refuse) fails :contradictory([0, 1, 2])
-  expect changes(settle(3, more, :repair)) == [(0, 2, 0.6, 0.4), (1, 2, 0.2, 0.4)]
+  expect listed(settle(3, more, :repair)) == [(0, 2, 0.6, 0.4), (1, 2, 0.2, 0.4)]
 }
 
 test "firm beliefs that contradict are named before any others" {

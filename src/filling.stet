@@ -1,7 +1,7 @@
 // Decides whether targets with blanks can all hold, and fills the blanks so as to assume the least.
 import ./barrier
 import ./blocks
-import ./matrices { Matrix }
+import ./matrices { Matrix, is_table }
 import ./partial { Partial }
 import ./targets as settling { eigenvalue_tolerance, is_consistent }
 
@@ -45,6 +45,11 @@ fn slack_needed(targets: Partial) -> F64 {
 // Returns the table with the greatest determinant that has these targets, or none if they
 // contradict one another.
 pub fn fill(targets: Partial) -> Matrix? {
+  claim if result is some(table) { is_table(table) and is_consistent(table) }
+  claim if result is some(table) and partial.has_size(targets, targets.size) {
+    partial.keeps(table, targets)
+  }
+
   split = blocks.split(targets)
   var tables = List<Matrix>()
   for columns in split {
@@ -58,11 +63,14 @@ pub fn fill(targets: Partial) -> Matrix? {
 
     // The slack can leave a blank just past 1 or -1.
     table = partial.filled_from(targets, (i, j) => filled[i][j].clamp(-1.0, 1.0))
-    if is_consistent(table) { return table }
+    if are_in_range(table) and is_consistent(table) { return table }
   }
 
   none
 }
+
+// Only a NaN could be out of range once the blanks are clamped.
+fn are_in_range(table: Matrix) -> Bool { table.all(row => row.all(entry => -1.0 <= entry <= 1.0)) }
 
 fn fill_block(targets: Partial) -> Matrix? {
   if not partial.has_blank(targets) { return partial.filled_from(targets, (_, _) => 0.0) }

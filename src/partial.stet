@@ -1,8 +1,23 @@
 // Tables in which some pairs have no target.
-import ./matrices { Matrix }
+import ./matrices { Matrix, is_square }
 
 // Square and symmetric, with ones on its diagonal, and none for each blank.
 pub type Partial = List<List<F64?>>
+
+pub spec fn has_size(targets: [List<F64?>], size: Int) -> Bool {
+  targets.size == size and every row in targets { row.size == size }
+}
+
+// The table has each of these targets.
+pub spec fn keeps(table: Matrix, targets: Partial) -> Bool {
+  has_size(targets, targets.size)
+    and is_square(table, targets.size)
+    and every i in 0..targets.size {
+      every j in i + 1..targets.size {
+        if targets[i][j] is some(target) { identical(table[i][j], target) }
+      }
+    }
+}
 
 // `entry(i, j)` is only asked for i < j.
 pub fn table_of(size: Size, entry: fn(Int, Int) -> F64?) -> Partial {

@@ -1,8 +1,8 @@
 // Lists the beliefs that the rows missed.
-import ./arranging { Joined }
-import ./beliefs as believing { Belief }
-import ./matrices { Matrix }
-import ./targets as settling { Repair, Settled }
+import ./beliefs as believing { Belief, are_valid }
+import ./matrices { Matrix, is_square }
+import ./partial { has_size }
+import ./targets as settling { Repair }
 
 // A belief that's missed by no more than this counts as met.
 const allowed_miss = 0.01
@@ -29,31 +29,107 @@ pub data JoinedBeliefs<Row> {
   shortfalls: List<Shortfall>,
 }
 
-// `joined` has to be for the table that the beliefs were settled into.
-pub fn report<Row>(
-  beliefs: [Belief],
-  take settled: Settled,
-  take joined: Joined<Row>,
-) -> JoinedBeliefs<Row> {
-  shortfalls = find(beliefs, settled.targets, joined.achieved)
-  JoinedBeliefs {
-    rows: take joined.rows,
-    achieved: joined.achieved,
-    targets: settled.targets,
-    repairs: settled.repairs,
-    shortfalls,
+pub fn find(beliefs: [Belief], targets: Matrix, achieved: [List<F64?>]) -> List<Shortfall> {
+  proved require are_valid(targets.size, beliefs),
+    is_square(targets, targets.size),
+    has_size(achieved, targets.size)
+  claim lists_shortfalls(result, beliefs, targets, achieved)
+
+  named = Set.of(beliefs.map(belief => belief.pair()))
+  prove every belief in beliefs { named.has(belief.pair()) }
+  prove every pair in named {
+    any belief in beliefs { belief.pair() == pair }
   }
-}
 
-fn find(beliefs: [Belief], targets: Matrix, achieved: [List<F64?>]) -> List<Shortfall> {
-  pairs = beliefs.map(belief => belief.pair()).sorted()
-  outcomes = pairs.map(((first, second)) => {
-    Shortfall { first, second, target: targets[first][second], achieved: achieved[first][second] }
-  })
+  var shortfalls = List<Shortfall>()
+  for first in 0..targets.size {
+    invariant every belief in beliefs {
+      if belief.pair().0 < first { is_met_or_listed(belief, shortfalls, targets, achieved) }
+    }
 
-  outcomes.filter(outcome => not is_met(outcome.target, outcome.achieved))
+    invariant every shortfall in shortfalls { shortfall.is_real(beliefs, targets, achieved) }
+    invariant is_in_order(shortfalls) and every shortfall in shortfalls { shortfall.first < first }
+
+    for second in first + 1..targets.size {
+      invariant every belief in beliefs {
+        if belief.pair() < (first, second) {
+          is_met_or_listed(belief, shortfalls, targets, achieved)
+        }
+      }
+
+      invariant every shortfall in shortfalls { shortfall.is_real(beliefs, targets, achieved) }
+      invariant is_in_order(shortfalls)
+        and every shortfall in shortfalls { shortfall.is_before(first, second) }
+
+      (target, reached) = (targets[first][second], achieved[first][second])
+      if named.has((first, second)) and not is_met(target, reached) {
+        shortfalls.push(Shortfall { first, second, target, achieved: reached })
+      }
+    }
+  }
+
+  shortfalls
 }
 
 fn is_met(target: F64, achieved: F64?) -> Bool {
   achieved is some(value) and (value - target).abs() <= allowed_miss
+}
+
+// The shortfalls are exactly the beliefs that were missed, in order, each once.
+pub spec fn lists_shortfalls(
+  shortfalls: [Shortfall],
+  beliefs: [Belief],
+  targets: Matrix,
+  achieved: [List<F64?>],
+) -> Bool {
+  are_valid(targets.size, beliefs)
+    and is_square(targets, targets.size)
+    and has_size(achieved, targets.size)
+    and (every belief in beliefs { is_met_or_listed(belief, shortfalls, targets, achieved) })
+    and (every shortfall in shortfalls { shortfall.is_real(beliefs, targets, achieved) })
+    and is_in_order(shortfalls)
+}
+
+spec fn is_met_or_listed(
+  belief: Belief,
+  shortfalls: [Shortfall],
+  targets: Matrix,
+  achieved: [List<F64?>],
+) -> Bool {
+  require is_square(targets, targets.size), has_size(achieved, targets.size)
+
+  (first, second) = belief.pair()
+  0 <= first < second < targets.size
+    and (is_near(achieved[first][second], targets[first][second])
+      or any shortfall in shortfalls { belief.names(shortfall.first, shortfall.second) })
+}
+
+spec fn Shortfall.is_real(
+  self,
+  beliefs: [Belief],
+  targets: Matrix,
+  achieved: [List<F64?>],
+) -> Bool {
+  require is_square(targets, targets.size), has_size(achieved, targets.size)
+
+  0 <= @first < @second < targets.size
+    and (any belief in beliefs { belief.names(@first, @second) })
+    and identical(@target, targets[@first][@second])
+    and identical(@achieved, achieved[@first][@second])
+    and not is_near(@achieved, @target)
+}
+
+spec fn is_in_order(shortfalls: [Shortfall]) -> Bool {
+  every at, later in shortfalls {
+    every earlier in 0..at { shortfalls[earlier].is_before(later.first, later.second) }
+  }
+}
+
+spec fn Shortfall.is_before(self, first: Int, second: Int) -> Bool {
+  @first < first or (@first == first and @second < second)
+}
+
+// The limit is written out again, so that a slip in the code's own doesn't move it.
+spec fn is_near(achieved: F64?, target: F64) -> Bool {
+  achieved is some(value) and (value - target).abs() <= 0.01
 }

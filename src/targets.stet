@@ -90,6 +90,14 @@ pub fn agree(requested: [List<F64>]) -> Bool {
   is_consistent(mirrored(requested))
 }
 
+// A table that's been settled is accepted as it is.
+pub proof fn stays_settled(targets: Matrix) {
+  require targets.size <= 1 << 48, is_table(targets), is_consistent(targets)
+  claim can_settle(targets, :refuse)
+
+  prove identical(mirrored(targets), targets)
+}
+
 fn is_same(a: F64, b: F64) -> Bool { (a - b).abs() <= entry_tolerance }
 
 // The correlations of real columns always form a matrix with no negative eigenvalue. That's so,
@@ -219,7 +227,7 @@ spec fn is_listed(repairs: [Repair], first: Int, second: Int) -> Bool {
 }
 
 // By first column and then by second, so no pair comes twice.
-spec fn is_in_order(repairs: [Repair]) -> Bool {
+pub spec fn is_in_order(repairs: [Repair]) -> Bool {
   every at, later in repairs {
     every earlier in 0..at { repairs[earlier].is_before(later.first, later.second) }
   }
@@ -259,7 +267,8 @@ pub spec fn is_fault_in(refusal: Refusal, requested: [List<F64>]) -> Bool {
     :out_of_range(i, j) => 0 <= i < j < size and not (-1.0 <= requested[i][j] <= 1.0)
     :not_symmetric(i, j) =>
       0 <= i < j < size and not is_rounding_of(requested[i][j], requested[j][i])
-    :contradictory(columns) => is_well_formed(requested) and is_conflict(requested, columns)
+    :contradictory(columns) =>
+      is_well_formed(requested) and is_conflict(requested, columns) and not agree(requested)
     :wrong_shape | :uneven(_) | :unordered(_, _) | :invalid_belief(_, _) => false
   }
 }
