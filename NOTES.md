@@ -2,6 +2,7 @@
 
 ## Open questions
 1. If the firm beliefs contradict one another and I *didn't* ask for a repair, which columns should be named? Today they're those at fault by their firm beliefs alone, as when I ask for one, since no repair could mend those. None of them can be spared from the firm contradiction, but beliefs that aren't firm may make a smaller one among them.
+2. Is it acceptable that a repair can miss its 0.001 when the firm beliefs are exactly at the edge, in rings so tight that their fifteenth digits decide the answer? Today such a repair is returned, with targets that agree and keep the firm beliefs. README.md says how rare it is.
 
 ## Rules that must always hold
 1. Every column comes back with exactly the values it had: none is lost, repeated or changed.
@@ -39,6 +40,6 @@
 - Firm beliefs that contradict on their own are refused even when a repair is asked for.
 - After any repair, blanks are filled for the greatest determinant, to within 0.001. At the edge they get the limit as all the beliefs weaken by the same factor, to within 0.01.
 - Beliefs that name every pair, with none firm, are treated just as that table is.
-- Beliefs contradict when every way of filling the blanks has an eigenvalue below about -1e-8, as for a table. Firm ones have to come within 5e-10, which leaves a repair some room to work around them.
+- Beliefs contradict when every way of filling the blanks has an eigenvalue below about -1e-8, as for a table. Firm ones have to come within 9e-10, which leaves a repair some room to work around them.
 - A shortfall is a belief whose achieved correlation is missing, or more than 0.01 from the target used. They're ordered as repairs are, and blanks are never listed.
 - Fifty columns with 150 beliefs take a few seconds at most, even to repair or refuse.

@@ -25,6 +25,7 @@ fn main() {
 | `join(columns, targets, edit rng)` | Joins any number of columns of one type. Each row is a list. |
 | `arrange(rankings, targets, edit rng)` | Joins any number of columns of different types, each given as `Ranking.of(values)`. Each row lists the positions of its values. demo/main.stet builds records from them. |
 | `repair(targets)` | Returns the nearest `targets` that agree, and the `repairs`, without joining anything. |
+| `join_beliefs(columns, beliefs, edit rng)`, `arrange_beliefs(rankings, beliefs, edit rng)`, `repair_beliefs(column_count, beliefs)` | The last three, from a list of beliefs in place of a table. |
 
 Values that tie are placed among their rows at random, with every order equally likely. So you can rank customers by their tier, and use `arrange`'s positions to look up whole customers: within a tier, the order of your list has no bearing on the rows.
 
@@ -46,6 +47,40 @@ for change in repaired.repairs { Console.print("{change}") }  // Each -0.9 becom
 
 Columns of unequal length, a NaN and a malformed table are always refused. src/refusal.stet lists the cases.
 
+## Beliefs
+If you only have an opinion on some pairs, give a list of beliefs, in any order. A pair that you don't name is *blank*. Mark a belief as *firm* if a repair mustn't change it.
+
+```stet
+import local/correlate { Belief }
+import random
+
+fn main() {
+  (price, demand, cost) = (0, 1, 2)
+  var rng = random.new(1)
+  columns = List.filled_by(3, _ => List.filled_by(1000, _ => rng.normal()))
+  beliefs = [
+    Belief { first: price, second: demand, target: -0.8, is_firm: true },
+    Belief { first: price, second: cost, target: 0.7 },
+  ]
+
+  joined = correlate.join_beliefs(columns, beliefs, edit rng, :repair)
+  Console.print(joined.targets[demand][cost].to_fixed(2))  // The blank is filled with -0.56.
+  for change in joined.repairs { Console.print("{change}") }
+  for shortfall in joined.shortfalls { Console.print("{shortfall}") }
+}
+```
+
+- **Contradictions.** Beliefs only contradict if no way of filling the blanks gives a table that agrees. Without `:repair`, they're refused with `:contradictory(columns)`. If the firm ones contradict on their own, they're refused either way, and the columns are at fault by their firm beliefs alone.
+- **Repairs** change only beliefs that aren't firm, as little as they can by least squares, to within 0.001. Those with no part in the contradiction come back exactly.
+- **Blanks** are then filled so as to assume the least, with the table that has the greatest determinant, to within 0.001. So targets multiply along a lone chain, and columns that no chain links get 0. At the edge of what's possible, they get the limit as all the beliefs weaken together, to within 0.01.
+- **`targets`** is the full table, and the rows are those that it gives with the same random numbers. Beliefs that name every pair, with none firm, are treated as that table is.
+- **`shortfalls`** lists each belief, firm or not, that the rows miss by more than 0.01, or that has a constant column. Each has its columns `first` and `second`, the `target` that was used, and what was `achieved`.
+- A belief is refused with `:invalid_belief(at, flaw)` if it names a column that isn't there, a column with itself or a pair already named, or if its target isn't a number from -1 to 1. `at` is its place in the list.
+
+A repair can be further off than that if the firm beliefs are themselves exactly at the edge, in rings that hold one another so tightly that their fifteenth digits decide the answer. The worst seen, in 16,000 repairs that were drawn to be hard, was uncertain by 0.01 or more. Its targets still agreed, and kept the firm beliefs.
+
+Fifty columns with 150 beliefs take about 0.2 seconds to fill, up to 2 to repair, and up to 4 to refuse. A belief that's in no ring costs almost nothing, so a chain of 1,000 columns takes 0.2 seconds too. But the time grows as the cube of the number of beliefs that share rings: 600 among 200 columns, or nearly every pair of 50, take 15 to 40 seconds.
+
 ## How close it gets
 It corrects its aim over up to 30 passes, and keeps the closest by least squares. With a thousand rows and no ties, most targets are met to within 0.001.
 
@@ -62,35 +97,47 @@ Look at `achieved`, since a miss is neither a failure nor a repair, and it's lar
 A million rows of ten columns take 3 to 8 seconds. If the targets can't be met, they take about half a minute, or over a minute if many coarse columns then have to be fitted around fine ones. Repairing the targets for 300 columns takes from under a second to over ten. Naming the columns of a contradiction takes under a second among 300, and up to a minute among 1,000.
 
 ## What's proved
-The proofs cover `arrange`, `repair`, `join` and `Ranking.of` on Int and F64 columns, and `join_pair` on an F64 and an Int column. Other types run the same code, and are tested.
+The proofs cover `arrange`, `repair` and their versions for beliefs, `join`, `join_beliefs` and `Ranking.of` on Int and F64 columns, and `join_pair` on an F64 and an Int column. Other types run the same code, and are tested.
 
 Every call ends, and uses no clock or random numbers but the generator that it's given. The rest holds for every call that doesn't panic.
 
 **The rows**
-- Each returned column is an exact rearrangement of its input. `arrange` uses each position once.
+- Each returned column is an exact rearrangement of its input. `arrange` and `arrange_beliefs` use each position once.
 
 **The achieved correlations**
 - They form a symmetric table with a row for each column. An entry is none exactly when one of its two columns has fewer than two different values.
 - Every other entry is Pearson's formula, in floating point, on the ranks of those two returned columns, with ties sharing theirs.
 
-**The targets**
+**The targets, from a table**
 - The returned table is symmetric, with ones on its diagonal and a number from -1 to 1 everywhere else.
 - Every pair whose returned target differs from the one requested above the diagonal is listed once, with both values, and no other pair is.
 - None differs unless a repair was asked for and the request failed the check for contradictions.
 - `join_pair` uses its target as given, and accepts any from -1 to 1.
 
-**Refusals**
+**Refusals of a table**
 - A call is refused exactly when a value has a NaN, the columns' lengths differ, the table is malformed, or it fails the check for contradictions and no repair was asked for.
 - What a refusal says is true of the place that it names. The columns named for a contradiction fail the check together, and pass it without any one of them.
 - A refused call leaves the generator as it was.
 
+**Beliefs**
+- The returned table is symmetric, with ones on its diagonal and a number from -1 to 1 everywhere else. It has each firm belief's target.
+- Every belief whose returned target differs is listed once, in order, with both values. No other pair is, so a blank never is.
+- None differs unless a repair was asked for and the beliefs failed the search for a filling that agrees.
+- The shortfalls are exactly the beliefs whose achieved correlation is missing or more than 0.01 from the returned target, in order, with both values.
+- A call is refused exactly when a value has a NaN, the columns' lengths differ, a belief is invalid, the firm beliefs fail that search, or all of them do and no repair was asked for.
+- What a refusal says is true of the place that it names. The columns named for a contradiction fail the search together, and pass it without any one of them. If the firm beliefs fail it, that's by those alone.
+- A refused call leaves the generator as it was.
+
 ## What's checked on every call
-- The returned targets, repaired or not, pass the check for contradictions. A repair that didn't would panic.
+- The returned targets, repaired or not, pass the check for contradictions. A repair or a filling that didn't would panic, and so would a repair of beliefs whose search gave up.
 - The search for eigenvalues panics if it takes more than 30 steps for each column, and a repair panics if it produces a NaN.
 
 ## What's only tested
 - That the check for contradictions is right, which the proofs above take on trust. It's compared with determinants, with a separate search for eigenvalues, and with the correlations of real columns.
 - That a repair is the nearest, against Higham's examples and his conditions for it, and that it leaves alone the targets that have no part in the contradiction.
+- That the search for a filling finds one whenever there is one, so that a blank never causes a refusal or a repair. It's compared with the exact rule for rings, and tried on tables that agree with some of their targets left out.
+- That blanks get the greatest determinant, or its limit at the edge, and that a repair of beliefs is the least and leaves alone those that have no part in it. They're compared with exact answers, with the conditions for a greatest determinant, and with a separate search.
+- That the order of the beliefs doesn't matter, that their rows are those of the returned table, and that naming every pair is the same as giving the table.
 - How close the correlations come to their targets, and that those between fine columns come first. The proofs would hold even if the targets were ignored.
 - That the rows are in random order, that tied values are placed at random, and that a constant column's targets don't affect them.
 - That rounding keeps a reported correlation from -1 to 1, and close to the textbook's.
