@@ -348,7 +348,11 @@ fn arrange_pair(columns: [Ranking], target: F64, edit rng: Rng) -> Joined<List<I
 
   claim if fails { identical(rng, old rng) }
 
-  arrange(columns, [[1.0, target], [target, 1.0]], edit rng)
+  targets: List<List<F64>> = [[1.0, target], [target, 1.0]]
+  arrange(columns, targets, edit rng) catch refusal {
+    proof settling.only_fault_of_pair(refusal, targets)
+    fail refusal
+  }
 }
 
 fn rank_column<T: Ordered>(values: [T], column: Int) -> Ranking fails Refusal {

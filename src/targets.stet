@@ -265,11 +265,21 @@ pub spec fn is_fault_in(refusal: Refusal, requested: [List<F64>]) -> Bool {
   match refusal {
     :diagonal_not_one(i) => 0 <= i < size and not is_rounding_of(requested[i][i], 1.0)
     :out_of_range(i, j) => 0 <= i < j < size and not (-1.0 <= requested[i][j] <= 1.0)
-    :not_symmetric(i, j) =>
-      0 <= i < j < size and not is_rounding_of(requested[i][j], requested[j][i])
+    :not_symmetric(i, j) => 0 <= i < j < size
+      and -1.0 <= requested[i][j] <= 1.0
+      and not is_rounding_of(requested[i][j], requested[j][i])
     :contradictory(columns) =>
       is_well_formed(requested) and is_conflict(requested, columns) and not agree(requested)
     :wrong_shape | :uneven(_) | :unordered(_, _) | :invalid_belief(_, _) => false
+  }
+}
+
+// All that can be wrong with a single target is its range.
+pub proof fn only_fault_of_pair(refusal: Refusal, requested: [List<F64>]) {
+  require is_square(requested, 2), requested[0][0] == 1.0, requested[1][1] == 1.0
+  require identical(requested[0][1], requested[1][0])
+  claim if is_fault_in(refusal, requested) {
+    not (-1.0 <= requested[0][1] <= 1.0) and refusal is :out_of_range(0, 1)
   }
 }
 
