@@ -27,12 +27,12 @@ pub fn settle(size: Size, beliefs: [Belief], on_contradiction: OnContradiction) 
   check(size, beliefs)
   (requested, firm) = (targets_of(size, beliefs), firm_targets_of(size, beliefs))
   if not filling.safely_agree(firm) {
-    prove identical(among(firm, range_list(0, size)), firm)
     fail :contradictory(conflicts.needed_columns(firm, safely_agree_among))
   }
 
   if filling.agree(requested) { return Settled { targets: filled(requested), repairs: [] } }
   if on_contradiction is :refuse {
+    // The search starts from all the columns, which hold the contradiction.
     prove identical(among(requested, range_list(0, size)), requested)
     fail :contradictory(conflicts.needed_columns(requested, agree_among))
   }
@@ -61,8 +61,6 @@ fn repaired(size: Size, beliefs: [Belief]) -> Matrix {
   } by {
     spec (low, high) = belief.pair()
     prove if belief.is_firm { identical(kept[low][high], some(belief.target)) }
-    prove if belief.is_firm { identical(used[low][high], belief.target) }
-    prove identical(used[high][low], used[low][high])
   }
 
   used
@@ -90,7 +88,6 @@ fn check(size: Size, beliefs: [Belief]) fails Refusal {
 
   var named = Set<(Int, Int)>()
   for at, belief in beliefs {
-    invariant are_valid(size, beliefs[..at])
     invariant every earlier in 0..at { named.has(beliefs[earlier].pair()) }
     invariant every pair in named {
       any earlier in 0..at { beliefs[earlier].pair() == pair }

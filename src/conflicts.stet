@@ -14,10 +14,8 @@ pub fn needed_columns<T>(
   claim every at in 0..result.size { agree_among(targets, result.without(at)) }
 
   var columns = List.filled_by(targets.size, column => column)
-  prove columns == range_list(0, targets.size)
   loop {
     decreases columns.size
-    invariant are_columns(columns, targets.size)
 
     // The columns that are left still hold the contradiction.
     invariant agree_among(targets, range_list(0, targets.size)) or not agree_among(targets, columns)
@@ -44,7 +42,6 @@ fn without_spares<T>(
 
   var needed = copy columns
   for suspect in reverse 0..columns.size {
-    invariant are_columns(needed, targets.size) and suspect <= needed.size <= columns.size
     invariant if needed.size == columns.size {
       needed == columns
         and every at in suspect..columns.size { agree_among(targets, columns.without(at)) }

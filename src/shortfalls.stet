@@ -36,18 +36,17 @@ pub fn find(beliefs: [Belief], targets: Matrix, achieved: [List<F64?>]) -> List<
   claim lists_shortfalls(result, beliefs, targets, achieved)
 
   named = Set.of(beliefs.map(belief => belief.pair()))
-  prove every belief in beliefs { named.has(belief.pair()) }
   prove every pair in named {
     any belief in beliefs { belief.pair() == pair }
   }
 
   var shortfalls = List<Shortfall>()
   for first in 0..targets.size {
+    // No shortfall in an earlier row was missed.
     invariant every belief in beliefs {
       if belief.pair().0 < first { is_met_or_listed(belief, shortfalls, targets, achieved) }
     }
 
-    invariant every shortfall in shortfalls { shortfall.is_real(beliefs, targets, achieved) }
     invariant is_in_order(shortfalls) and every shortfall in shortfalls { shortfall.first < first }
 
     for second in first + 1..targets.size {

@@ -94,8 +94,6 @@ pub fn agree(requested: [List<F64>]) -> Bool {
 pub proof fn stays_settled(targets: Matrix) {
   require targets.size <= 1 << 48, is_table(targets), is_consistent(targets)
   claim can_settle(targets, :refuse)
-
-  prove identical(mirrored(targets), targets)
 }
 
 fn is_same(a: F64, b: F64) -> Bool { (a - b).abs() <= entry_tolerance }
@@ -133,7 +131,6 @@ fn conflicting_columns(requested: [List<F64>]) -> List<Int> {
   proved require is_square(requested, requested.size)
   claim if not agree(requested) { is_conflict(requested, result) }
 
-  prove identical(among(requested, range_list(0, requested.size)), mirrored(requested))
   conflicts.needed_columns(requested, agree_among)
 }
 
