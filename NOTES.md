@@ -1,8 +1,8 @@
 # Notes
 
 ## Open questions
-1. If the firm beliefs contradict one another and I *didn't* ask for a repair, which columns should be named? Today they're those at fault by their firm beliefs alone, as when I ask for one, since no repair could mend those. None of them can be spared from the firm contradiction, but beliefs that aren't firm may make a smaller one among them.
-2. Is it acceptable that a repair can miss its 0.001 when the firm beliefs are exactly at the edge, in rings so tight that their fifteenth digits decide the answer? Today such a repair is returned, with targets that agree and keep the firm beliefs. README.md says how rare it is.
+1. With places, what should happen if targets with no part in the contradiction leave no room to round the others, as when they tie a repaired target to 0.76068985...? I can't then have both those targets as I gave them and a repair. Today the repair wins, since it must hold: some of those targets are changed too, to that many places, and listed.
+2. With places, does a target that the unrounded repair only nudges have a part in the contradiction? Today it does. So if 0.12345 would become 0.123449, then with 1 place it becomes 0.1, and is listed.
 
 ## Rules that must always hold
 1. Every column comes back with exactly the values it had: none is lost, repeated or changed.
@@ -17,6 +17,9 @@
 10. A blank never causes a refusal or a repair. Beliefs contradict only if no way of filling the blanks gives a table that agrees. Those exactly at the edge are accepted, and those past it by under 0.0001 may go either way.
 11. The targets that come back from beliefs always agree, and every belief that was changed is listed. A filled blank isn't a repair.
 12. The rows from beliefs are those that the returned table gives with the same random numbers. Neither the order of the beliefs nor that of a belief's two columns matters, and filling never looks at the columns' values.
+13. The targets that are returned and listed are the ones that were used, digit for digit. With places too, they agree, and the rows are those that the returned table gives with the same random numbers.
+14. Any table that I can have repaired without places, I can have repaired with 1 to 6.
+15. If I give no places, nothing is rounded, and no time is spent on rounding.
 
 ## Other rules
 - A contradiction is among the targets alone. A target that ties put out of reach, such as 0.9 between a price and a column that is "yes" one time in twenty, is accepted and approached.
@@ -31,13 +34,18 @@
 - A request with several faults is refused for just one of them.
 - A table's repair weighs all targets equally, so it may change a 0, a 1 or a -1, or a target between two fine columns that a coarse one's targets contradict. It lists each pair once, with the lower column first.
 - The search for a table's repair stops after 10,000 steps. Its targets would then agree, but might not be the nearest. No table is known to need that many.
+- With places, each target that a table's repair changes has at most that many, is the very number that I'd get by typing its digits, and is never -0. One that ends up as I gave it isn't listed.
+- Those targets are as close to the unrounded repair as can reasonably be found, by least squares, among tables that agree. So one may not be rounded to its nearest, and equal targets may be rounded differently.
+- With places, targets with no part in the contradiction come back as I gave them, however many places they have, and so does a table that needs no repair.
+- Any number of places but 1 to 6 is refused, even if nothing needs repairing or I didn't ask for a repair. Giving places doesn't itself ask for one.
 - No columns, empty columns and constant columns are accepted.
 - A constant column's targets are checked and repaired with the rest, but have no other effect on the rows.
 - 0.0 and -0.0 tie, and each keeps its sign. Infinities are ordinary values.
 - A seed gives the same rows within one release of Stet, whose normal draws may change in their last digits between releases.
 - A belief is always refused if it names a column that isn't there, a column with itself or a pair already named, or if its target isn't a number from -1 to 1. The refusal gives its place in the list, from 0, and why. Of two that name one pair, it's the later.
 - A repair of beliefs changes only those that aren't firm, by least squares, to within 0.001. Blanks cost nothing, and beliefs with no part in the contradiction come back exactly.
-- Firm beliefs that contradict on their own are refused even when a repair is asked for.
+- Firm beliefs that contradict on their own are refused even when a repair is asked for. Whether or not it is, the columns are named by the firm beliefs alone.
+- A repair may miss its 0.001 around firm beliefs that are exactly at the edge, so long as README.md gives that limit.
 - After any repair, blanks are filled for the greatest determinant, to within 0.001. At the edge they get the limit as all the beliefs weaken by the same factor, to within 0.01.
 - Beliefs that name every pair, with none firm, are treated just as that table is.
 - Beliefs contradict when every way of filling the blanks has an eigenvalue below about -1e-8, as for a table. Firm ones have to come within 9e-10, which leaves a repair some room to work around them.
