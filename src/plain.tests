@@ -33,6 +33,11 @@ pub fn is_coarse(values: [Int]) -> Bool {
   counts.any((_, count) => count >= 2 and F64(count) > F64(values.size) / 10.0)
 }
 
+// Whether typing this many of the number's decimal places gives its very bits, and it isn't -0.
+pub fn has_places(number: F64, places: Int) -> Bool {
+  number.to_fixed(places).to_float()?.bits() == number.bits() and number.bits() != (-0.0).bits()
+}
+
 pub type Width = Int where 0 <= it <= 7
 pub type Tenths = Int where -10 <= it <= 10
 
