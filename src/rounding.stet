@@ -16,6 +16,14 @@ const first_lift = 0.05
 const lift_growth = 1.05
 const max_pushes = 300
 
+// How many units either way the exhaustive search moves a target from its nearest.
+const reach = 3
+
+// A try takes longer in a larger table. So each search gets this many, divided by the square or the
+// cube of the table's size, which holds it to a fraction of a second.
+const exhaustive_work = 1_000_000
+const polishing_work = 2_000_000_000
+
 // Each target above the diagonal in units of the last place, or none where it's left as given.
 type Digits = List<List<Int?>>
 
@@ -33,8 +41,94 @@ pub fn to_places(given: Matrix, unrounded: Matrix, places: Places) -> Matrix {
 // Targets with no part in the contradiction only move if they leave no room to round the others.
 // The last resort is a table of zeros, which always agrees.
 fn Rounding.search(self) -> Digits {
+  if @closest() is some(digits) { return digits }
+
   size = @given.size
-  @pushed(false) else @pushed(true) else List.filled(size, List.filled(size, some(0)))
+  @polished(@pushed(false) else @pushed(true) else List.filled(size, List.filled(size, some(0))))
+}
+
+// Another way to round one target, and what it adds to the sum of squared distances.
+data Move { first: Int, second: Int, units: Int, cost: F64 }
+
+// Some places in the list of moves, from the lowest up, and their cost together.
+data Choice { moves: List<Int>, cost: F64 }
+
+fn is_cheaper(a: Choice, b: Choice) -> Bool { a.cost < b.cost }
+
+// Tries the roundings in order of their distance, so the first that agrees is the closest. Beyond
+// half a dozen columns, there are often too many to try.
+fn Rounding.closest(self) -> Digits? {
+  nearest = @nearest(@unrounded)
+  moves = @moves_from(nearest)
+  var choices = Heap.of([Choice { moves: [], cost: 0.0 }], is_cheaper)
+  for _ in 0..=exhaustive_work / @given.size.pow(2) {
+    choice = try choices.pop(is_cheaper)
+    var digits = copy nearest
+    for at in choice.moves { digits[moves[at].first][moves[at].second] = moves[at].units }
+    if is_consistent(@table_of(digits)) { return digits }
+
+    // Adding the next move, with the last one and in its place, reaches every choice just once.
+    next = (choice.moves.last() else -1) + 1
+    if next == moves.size { continue }
+    for kept in max(choice.moves.size - 1, 0)..=choice.moves.size {
+      chosen = choice.moves[..kept] + [next]
+      choices.push(Choice { cost: chosen.sum(at => moves[at].cost), moves: chosen }, is_cheaper)
+    }
+  }
+
+  none
+}
+
+// From the cheapest up.
+fn Rounding.moves_from(self, nearest: Digits) -> List<Move> {
+  var moves = List<Move>()
+  for first, row in nearest {
+    for second in first + 1..row.size {
+      start = row[second] else continue
+      for units in max(start - reach, -@scale)..=min(start + reach, @scale) {
+        cost = @distance(first, second, units).powi(2) - @distance(first, second, start).powi(2)
+        if units != start { moves.push(Move { first, second, units, cost }) }
+      }
+    }
+  }
+
+  moves.sorted_by(move => move.cost)
+}
+
+// How far these digits are from a pair's unrounded target, in units.
+fn Rounding.distance(self, i: Int, j: Int, units: Int) -> F64 {
+  (F64(units) - @unrounded[i][j] * F64(@scale)).abs()
+}
+
+// Brings one target at a time a unit closer wherever they still agree, until none can be.
+fn Rounding.polished(self, take digits: Digits) -> Digits {
+  nearest = @nearest(@unrounded)
+  var best = digits, untried = List<(Int, Int)>(), has_moved = true
+  for _ in 0..polishing_work / @given.size.pow(3) {
+    if untried.is_empty() and has_moved { (untried, has_moved) = (@strays(best, nearest), false) }
+    (i, j) = untried.pop() else break
+    units = best[i][j] else panic("a target that's as given can't stray")
+
+    // A target with no part in the contradiction goes straight back to what was given.
+    best[i][j] = nearest[i][j].map(goal => units + (goal - units).sign())
+    if is_consistent(@table_of(best)) { has_moved = true } else { best[i][j] = units }
+  }
+
+  best
+}
+
+// The pairs that aren't at their nearest, with the furthest last.
+fn Rounding.strays(self, digits: Digits, nearest: Digits) -> List<(Int, Int)> {
+  var strays = List<(F64, Int, Int)>()
+  for i, row in digits {
+    for j in i + 1..row.size {
+      if row[j] is some(units) and row[j] != nearest[i][j] {
+        strays.push((@distance(i, j, units), i, j))
+      }
+    }
+  }
+
+  strays.sorted().map(((_, i, j)) => (i, j))
 }
 
 // Rounds each target's aim, and moves the aims so as to lift the lowest eigenvalues of the result,

@@ -58,7 +58,14 @@ test "targets with no part are changed if they leave no room to round the others
   tied = nearest_consistent(chain_with([0.0, 0.0, 0.0]))[0][1]
   given = chain_with([tied, 1.0, tied])
   expect nearest_consistent(given)[3] == given[3]
-  expect_close(given, each(1, 2, 6), 2.0)
+
+  places = each(1, 2, 3)
+  expect shortened(given, places)[3] != given[3]
+  expect_close(given, places, 2.0)
+
+  // With six places, 0-1 comes near enough for the tolerance, if 0-2 moves further to make room.
+  expect shortened(given, 6)[3] == given[3]
+  expect_close(given, 6, 3.0)
 }
 
 // A twin's targets differ from the first's only in their fifth place, so the repair keeps the 1
@@ -74,4 +81,60 @@ test "columns that move as one keep their target, and are rounded alike" {
   rounded = shortened(given, places)
   for i in 0..20 by 2 { expect rounded[i][i + 1] == sign }
   expect_close(given, places, 3.0, twin_slack)
+}
+
+// The least distance of any table that agrees and has each changed target within two units.
+fn least_distance(given: Matrix, unrounded: Matrix, places: Places) -> F64 {
+  var tables: List<Matrix> = [given]
+  for j in 0..given.size {
+    for i in 0..j {
+      if unrounded[i][j] == given[i][j] { continue }
+      below = (unrounded[i][j] * 10.0.powi(places)).floor()
+      tables = tables.flat_map(table => [-1.0, 0.0, 1.0, 2.0].map(step => {
+        var moved = copy table
+        moved[i][j] = (below + step) / 10.0.powi(places)
+        moved[j][i] = moved[i][j]
+        moved
+      }))
+    }
+  }
+
+  tables.filter(is_consistent).map(table => plain.distance(table, unrounded)).min()
+    else panic("no table agrees")
+}
+
+test "no rounding of a small table is closer" (tenths: [plain.Tenths; 6], places: Places) {
+  given = plain.targets_from(each(3, 4), tenths)
+  if is_consistent(given) { return }
+  unrounded = nearest_consistent(given)
+  expect plain.distance(to_places(given, unrounded, places), unrounded)
+    <= least_distance(given, unrounded, places) + 1e-12
+}
+
+test "in a larger table, no one target can be brought a unit closer" {
+  places = each(1, 2, 6)
+  var rng = random.new(each(0..3))
+  drawn = List.filled_by(15, _ => List.filled_by(15, _ => 2.0 * rng.float() - 1.0))
+  given = plain.table_of(15, (i, j) => drawn[i][j])
+  unrounded = nearest_consistent(given)
+  rounded = to_places(given, unrounded, places)
+  unit = 0.1.powi(places)
+  for j in 0..15 {
+    for i in 0..j {
+      gap = unrounded[i][j] - rounded[i][j]
+      if gap.abs() <= unit / 2.0 { continue }
+      closer = rounded[i][j] + unit.copysign(gap)
+      expect not is_consistent(plain.table_of(15, (a, b) => if (a, b) == (i, j) {
+        closer
+      } else {
+        rounded[a][b]
+      }))
+    }
+  }
+}
+
+// Each is repaired to -1/6. They can't all be -0.2, but they needn't all be -0.1.
+test "equal targets are rounded differently if that's closer" {
+  rounded = shortened(plain.all_pairs(7, -0.9), 1)
+  expect rounded.sum(row => row.count(target => target == -0.2)) / 2 >= 11
 }
