@@ -39,6 +39,18 @@ pub fn split(targets: Partial) -> List<List<Int>> {
   blocks
 }
 
+// Returns each set of columns that chains of targets link together, from its lowest column up.
+pub fn linked(targets: Partial) -> List<List<Int>> {
+  walk = Walk.of(targets)
+  var groups = List<List<Int>>()
+  for column in walk.order {
+    if walk.parents[column] is none { groups.push([]) }
+    groups[groups.size - 1].push(column)
+  }
+
+  groups.map(group => group.sorted())
+}
+
 // A depth-first walk along the targets, which visits every column.
 type Walk { order: List<Int>, parents: List<Int?>, depths: List<Int> }
 

@@ -2,13 +2,18 @@
 //
 // A repair is at the very edge of what's possible, so rounding each target to its nearest often
 // brings the contradiction back.
+import ./blocks
 import ./matrices { Matrix }
-import ./targets { eigenvalue_tolerance, is_consistent }
+import ./partial
+import ./targets { is_consistent }
 
 pub type Places = Int where 1 <= it <= 6
 
 // The unrounded repair's arithmetic moves a target that has no part in it by less than this.
 const noise = 1e-10
+
+// Two columns are twins if their repaired target is this close to 1 or -1.
+const twin_gap = 1e-9
 
 // The first push lifts the lowest eigenvalues to this much of the last place, and each lifts them
 // higher than the one before.
@@ -33,9 +38,33 @@ type Rounding { given: Matrix, unrounded: Matrix, scale: Int }
 // `unrounded` is the repair of the targets that were `given`.
 pub fn to_places(given: Matrix, unrounded: Matrix, places: Places) -> Matrix {
   rounding = Rounding { given, unrounded, scale: 10.pow(places) }
-  rounded = rounding.table_of(rounding.search())
-  if not is_consistent(rounded) { panic("the rounded targets contradict one another") }
-  rounded
+  by_group = rounding.table_of(rounding.search_each_group())
+  if is_consistent(by_group) { return by_group }
+
+  // At the very edge of the tolerance, a group can pass the check alone and fail it among others.
+  together = rounding.table_of(rounding.search())
+  if not is_consistent(together) { panic("the rounded targets contradict one another") }
+  together
+}
+
+// Groups of columns that have only zeros between them can't affect one another. So each is rounded
+// apart, and one that agrees is left alone, even if the repair's arithmetic disturbed it.
+fn Rounding.search_each_group(self) -> Digits {
+  size = @given.size
+  links = partial.table_of(size, (i, j) => if @given[i][j] == 0.0 { none } else { @given[i][j] })
+  var digits: Digits = List.filled(size, List.filled(size, none))
+  for columns in blocks.linked(links) {
+    given = matrices.block(@given, columns)
+    if is_consistent(given) { continue }
+
+    found =
+      Rounding { given, unrounded: matrices.block(@unrounded, columns), scale: @scale }.search()
+    for a, i in columns {
+      for b, j in columns { digits[i][j] = found[a][b] }
+    }
+  }
+
+  digits
 }
 
 // Targets with no part in the contradiction only move if they leave no room to round the others.
@@ -155,19 +184,16 @@ fn Rounding.pushed(self, may_move_any: Bool) -> Digits? {
   none
 }
 
-// Columns whose target stays at 1 or -1 are twins. Their targets with any other column have to be
-// rounded alike, so each takes the aims of its first twin.
+// Twins' targets with any other column have to be rounded alike, so each takes its first twin's
+// aims.
 fn Rounding.with_twins_alike(self, aims: Matrix) -> Matrix {
   columns = List.filled_by(aims.size, i => i)
-  firsts = columns.map(j => columns[..j].find_where(i => @are_twins(i, j)) else j)
+  firsts =
+    columns.map(j => columns[..j].find_where(i => @unrounded[i][j].abs() >= 1.0 - twin_gap) else j)
   matrices.unit_symmetric(aims.size, (i, j) => {
     if not @has_part(i, j) { return aims[i][j] }
-    aims[firsts[i]][firsts[j]] * 1.0.copysign(@given[firsts[i]][i] * @given[firsts[j]][j])
+    aims[firsts[i]][firsts[j]] * 1.0.copysign(@unrounded[firsts[i]][i] * @unrounded[firsts[j]][j])
   })
-}
-
-fn Rounding.are_twins(self, i: Int, j: Int) -> Bool {
-  not @has_part(i, j) and @given[i][j].abs() >= 1.0 - eigenvalue_tolerance
 }
 
 // A target with no part in the contradiction stays as given until its aim is half a unit away.

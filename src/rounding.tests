@@ -18,8 +18,8 @@ fn expect_close(given: Matrix, places: Places, units: F64, slack: F64 = 0.0) {
   }
 }
 
-// A target that's changed by under 1e-9 stays as given. So the targets of two columns that stay at
-// 1 can differ by up to 4.5e-5, and there may be two such pairs.
+// Twins are rounded alike. Their unrounded targets with another column can differ by up to 4.5e-5,
+// and that column may have a twin too.
 const twin_slack = 1e-4
 
 test "any repair can be rounded, and stays close" (
@@ -137,4 +137,80 @@ test "in a larger table, no one target can be brought a unit closer" {
 test "equal targets are rounded differently if that's closer" {
   rounded = shortened(plain.all_pairs(7, -0.9), 1)
   expect rounded.sum(row => row.count(target => target == -0.2)) / 2 >= 11
+}
+
+// Puts the first table's columns at the even places, and the second's at the odd ones.
+fn interleaved(even: Matrix, odd: Matrix) -> Matrix {
+  plain.table_of(even.size + odd.size, (i, j) => {
+    if i % 2 != j % 2 { 0.0 } else if i % 2 == 0 { even[i / 2][j / 2] } else { odd[i / 2][j / 2] }
+  })
+}
+
+test "many separate contradictions each get their closest rounding" {
+  given =
+    plain.table_of(60, (i, j) => if i / 3 != j / 3 { 0.0 } else if i % 3 == 0 { 0.9 } else { 0.6 })
+  expect shortened(given, 3) == plain.table_of(60, (i, j) => if i / 3 != j / 3 {
+    0.0
+  } else if i % 3 == 0 {
+    0.895
+  } else {
+    0.603
+  })
+}
+
+// The first is within the tolerance, but the unrounded repair takes it to the edge.
+test "a separate group that agrees is left alone, even at the edge" {
+  spectator = plain.all_pairs(3, each(-0.500000004, -0.5, 1.0, 0.123456789))
+  expect shortened(interleaved(plain.all_pairs(3, -0.9), spectator), each(1, 6))
+    == interleaved(plain.all_pairs(3, -0.5), spectator)
+}
+
+// The unrounded repair keeps even its noise here, since the changes that it needs are as small.
+test "a contradiction that's as slight as noise doesn't disturb the other targets" {
+  var rng = random.new(1)
+  spectator = plain.mixed_targets(41, 60, edit rng)
+  expect shortened(interleaved(plain.all_pairs(41, -0.025 - 8e-10), spectator), 3)
+    == interleaved(plain.all_pairs(41, -0.025), spectator)
+}
+
+// Among other columns, the check adds its terms in another order, and some of these then fail it.
+test "a group that only just passes the check can be rounded beside another" {
+  var rng = random.new(each(0..20))
+  mixed = plain.mixed_targets(9, 8, edit rng)
+  var passing = 1.0, failing = 1.001
+  for _ in 0..60 {
+    middle = (passing + failing) / 2.0
+    if is_consistent(plain.table_of(9, (i, j) => middle * mixed[i][j])) {
+      passing = middle
+    } else {
+      failing = middle
+    }
+  }
+
+  edge = plain.table_of(9, (i, j) => passing * mixed[i][j])
+  expect_close(interleaved(plain.all_pairs(9, -0.9), edge), 2, 2.0)
+}
+
+test "targets that the repair leaves alone come back as given" (
+  size: plain.Width,
+  entries: List<plain.Tenths>,
+  seed: u32,
+  places: Places,
+) {
+  var rng = random.new(seed)
+  given = interleaved(
+    plain.targets_from(size, entries),
+    plain.mixed_targets(size, 1 + rng.below(9), edit rng),
+  )
+  if is_consistent(given) { return }
+  unrounded = nearest_consistent(given)
+  for i, row in to_places(given, unrounded, places) {
+    for j, target in row {
+      expect if unrounded[i][j] == given[i][j] {
+        target == given[i][j]
+      } else {
+        plain.has_places(target, places)
+      }
+    }
+  }
 }
