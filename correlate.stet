@@ -14,7 +14,9 @@ import ./src/ranks {
 import ./src/refusal
 import ./src/reordering { column_of, is_reordering, keeps_values }
 import ./src/shortfalls as missing { lists_shortfalls }
-import ./src/targets as settling { agree, can_settle, is_consistent, is_fault_in, lists_changes }
+import ./src/targets as settling {
+  agree, can_round_to, can_settle, is_consistent, is_fault_in, is_fault_of_places, lists_changes,
+}
 
 pub type Joined<Row> = arranging.Joined<Row>
 pub type JoinedBeliefs<Row> = missing.JoinedBeliefs<Row>
@@ -29,12 +31,14 @@ pub type Repair = settling.Repair
 pub type Settled = settling.Settled
 
 // Joins equally long columns into rows whose rank correlations are close to the targets. Each row
-// has one value from each column, and `targets[i][j]` is the target for columns i and j.
+// has one value from each column, and `targets[i][j]` is the target for columns i and j. A repair
+// is made as `repair` makes it, with the same `places`.
 pub fn join<T: Ordered + Copy>(
   columns: [List<T>],
   targets: [List<F64>],
   edit rng: Rng,
   on_contradiction: OnContradiction = :refuse,
+  places: Int? = none,
 ) -> Joined<List<T>> fails Refusal uses nothing {
   claim if succeeds {
     every row in result.rows { row.size == columns.size }
@@ -63,11 +67,11 @@ pub fn join<T: Ordered + Copy>(
   spec sizes = columns.map(column => column.size)
   claim succeeds
     == ((every column in columns { can_rank(column) })
-      and can_join(sizes, targets, on_contradiction))
+      and can_join(sizes, targets, on_contradiction, places))
   claim if fails refusal {
     match refusal {
       :unordered(column, row) => 0 <= column < columns.size and has_nan_at(columns[column], row)
-      else => is_fault_of_join(refusal, sizes, targets)
+      else => is_fault_of_join(refusal, sizes, targets, places)
     }
   }
 
@@ -76,7 +80,7 @@ pub fn join<T: Ordered + Copy>(
 
   rankings = List.filled_by(columns.size, i => rank_column(columns[i], i))
   prove rankings.map(ranking => ranking.size()) == sizes
-  plan = arrange(rankings, targets, edit rng, on_contradiction)
+  plan = arrange(rankings, targets, edit rng, on_contradiction, places)
   rows = plan.rows.map(positions => List.filled_by(columns.size, i => columns[i][positions[i]]))
   prove every i, column in columns { is_permutation(column_of(rows, i), column) } by {
     keeps_values(column_of(rows, i), column, column_of(plan.rows, i))
@@ -153,6 +157,7 @@ pub fn arrange(
   targets: [List<F64>],
   edit rng: Rng,
   on_contradiction: OnContradiction = :refuse,
+  places: Int? = none,
 ) -> Joined<List<Int>> fails Refusal uses nothing {
   claim if succeeds {
     every row in result.rows { row.size == columns.size }
@@ -171,28 +176,33 @@ pub fn arrange(
   claim if succeeds { lists_changes(result.repairs, targets, result.targets) }
   claim if succeeds and agree(targets) { result.repairs.is_empty() }
   claim if succeeds and on_contradiction is :refuse { result.repairs.is_empty() }
-  claim succeeds == can_join(columns.map(column => column.size()), targets, on_contradiction)
+  claim succeeds
+    == can_join(columns.map(column => column.size()), targets, on_contradiction, places)
   claim if fails refusal {
-    is_fault_of_join(refusal, columns.map(column => column.size()), targets)
+    is_fault_of_join(refusal, columns.map(column => column.size()), targets, places)
   }
 
   claim if fails { identical(rng, old rng) }
   claim terminates
 
-  arranging.arrange(columns, targets, edit rng, on_contradiction)
+  arranging.arrange(columns, targets, edit rng, on_contradiction, places)
 }
 
 // Returns the nearest targets that don't contradict one another, and lists each one that changed.
-// Targets that already agree come back as they are.
-pub fn repair(targets: [List<F64>]) -> Settled fails Refusal uses nothing {
+// Targets that already agree come back as they are. With `places`, from 1 to 6, each target that
+// changes has at most that many decimal places.
+pub fn repair(targets: [List<F64>], places: Int? = none) -> Settled fails Refusal uses nothing {
   claim if succeeds { is_table(result.targets) and is_consistent(result.targets) }
   claim if succeeds { lists_changes(result.repairs, targets, result.targets) }
   claim if succeeds and agree(targets) { result.repairs.is_empty() }
-  claim succeeds == can_settle(targets, :repair)
-  claim if fails refusal { is_fault_in(refusal, targets) }
+  claim succeeds == (can_settle(targets, :repair) and can_round_to(places))
+  claim if fails refusal {
+    is_fault_in(refusal, targets) or is_fault_of_places(refusal, places)
+  }
+
   claim terminates
 
-  settling.settle(targets, :repair)
+  settling.settle(targets, :repair, places)
 }
 
 // Like `join`, from beliefs about just some pairs of columns. The rows are those that `join` gives

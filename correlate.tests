@@ -1,5 +1,6 @@
 import ./src/beliefs { drawn_from, firm, loose, reordered }
 import ./src/plain
+import ./src/rounding { Places }
 
 const mixed_targets: List<List<F64>> = [[1.0, -0.6, 0.3], [-0.6, 1.0, 0.0], [0.3, 0.0, 1.0]]
 
@@ -466,6 +467,7 @@ test "each message names the place that it's about" {
     (:invalid_belief(1, :same_column), "belief 1 names a column with itself"),
     (:invalid_belief(1, :repeated_pair), "belief 1 names the same pair as an earlier one"),
     (:invalid_belief(1, :out_of_range), "belief 1 has a target that isn't a number from -1 to 1"),
+    (:invalid_places(7), "the number of decimal places has to be from 1 to 6, not 7"),
   ]
 
   for (reason, message) in cases { expect "{reason}" == message }
@@ -500,6 +502,123 @@ test "any number of columns can have different types" {
   expect plain.agree(plan.achieved[0][1], plain.spearman(new_prices, new_versions))
   expect plain.agree(plan.achieved[0][2], plain.spearman(new_prices, new_is_windy))
   expect largest_miss(plan) < 0.01
+}
+
+// Each target is given as (first, second, target), and a pair that isn't named is at 0.
+fn table_with(size: Size, targets: [(Int, Int, F64)]) -> List<List<F64>> {
+  plain.table_of(
+    size,
+    (i, j) => targets.first_where(named => (named.0, named.1) == (i, j))?.2 else 0.0,
+  )
+}
+
+fn bits_of(targets: [List<F64>]) -> List<List<u64>> {
+  targets.map(row => row.map(target => target.bits()))
+}
+
+// Just these targets change, to these very numbers, and they're listed.
+fn expect_repairs(given: [List<F64>], places: Int, changes: [(Int, Int, F64)]) {
+  settled = repair(given, places)
+  expect settled.repairs.map(change => (change.first, change.second, change.repaired.bits()))
+    == changes.map(((i, j, target)) => (i, j, target.bits()))
+
+  var wanted = copy given
+  for (i, j, target) in changes { (wanted[i][j], wanted[j][i]) = (target, target) }
+  expect bits_of(settled.targets) == bits_of(wanted)
+}
+
+const opposed_three: List<(Int, Int, F64)> = [(0, 1, -0.9), (0, 2, -0.9), (1, 2, -0.9)]
+const opposed_three_repaired: List<(Int, Int, F64)> = [(0, 1, -0.5), (0, 2, -0.5), (1, 2, -0.5)]
+
+test "places shorten the repaired targets, and no others" {
+  given = table_with(5, opposed_three + [(3, 4, 0.12345)])
+  expect_repairs(given, each(1, 2, 6), opposed_three_repaired)
+}
+
+test "repaired targets are rounded to their nearest if those agree" {
+  given = table_with(3, [(0, 1, 1.0), (1, 2, 1.0)])
+  expect_repairs(given, 2, [(0, 1, 0.76), (0, 2, 0.16), (1, 2, 0.76)])
+}
+
+test "a target that's rounded back to what was given isn't listed" {
+  given = table_with(3, [(0, 1, 0.9), (0, 2, 0.7), (1, 2, 0.3)])
+  expect_repairs(given, 2, [(0, 1, 0.89)])
+  expect repair(given).repairs.size == 3
+}
+
+test "a target is rounded the other way if the nearest would contradict" {
+  given = table_with(3, [(0, 1, 0.9), (0, 2, 0.9), (1, 2, 0.6)])
+  expect_repairs(given, 3, [(0, 1, 0.895), (0, 2, 0.895), (1, 2, 0.603)])
+}
+
+test "no target is rounded to -0" {
+  expect_repairs(table_with(4, opposed_three + [(0, 3, 0.01)]), 1, [
+    (0, 1, -0.5),
+    (0, 2, -0.5),
+    (0, 3, 0.0),
+    (1, 2, -0.5),
+  ])
+}
+
+test "a table that agrees isn't rounded" {
+  expect_repairs(table_with(3, [(0, 1, 0.12345), (1, 2, -0.6789)]), 1, [])
+}
+
+// Joins and arranges with places, and then from the table that came back.
+fn expect_same_rows(columns: [List<Int>], given: [List<F64>], places: Int, seed: Int) {
+  settled = repair(given, places)
+  rankings = columns.map(column => Ranking.of(column))
+  var rngs = [random.new(seed); 4]
+  expect join(columns, given, edit rngs[0], :repair, places)
+    == Joined { ..join(columns, settled.targets, edit rngs[1]), repairs: settled.repairs }
+  expect arrange(rankings, given, edit rngs[2], :repair, places)
+    == Joined { ..arrange(rankings, settled.targets, edit rngs[3]), repairs: settled.repairs }
+}
+
+test "the rows are those of the rounded table" {
+  given = table_with(3, [(0, 1, -0.8), (0, 2, 0.7)])
+  expect_repairs(given, 5, [(0, 1, -0.76167), (0, 2, 0.66668), (1, 2, -0.02484)])
+  expect_same_rows(counting(3, 1000), given, 5, each(0..3))
+}
+
+test "any table can be joined with places, and gives the rows of the one that's returned" (
+  column_count: plain.Width,
+  row_count: RowCount,
+  entries: List<plain.Tenths>,
+  places: Places,
+  seed: u32,
+) {
+  for given in [
+    plain.targets_from(column_count, entries),
+    plain.awkward_targets(column_count, seed),
+  ] {
+    expect_same_rows(counting(column_count, row_count), given, places, seed)
+    expect repair(given, places).repairs.all(change => plain.has_places(change.repaired, places))
+  }
+}
+
+test "any other number of places is refused, and the generator is left as it was" {
+  given = each(
+    table_with(3, [(0, 1, 1.0), (1, 2, 1.0)]),
+    table_with(3, [(0, 1, 0.12345), (1, 2, -0.6789)]),
+  )
+
+  places = each(0, 7, -1, Int.min_value(), Int.max_value())
+  on_contradiction = each(OnContradiction.all)
+  columns = counting(3, 10)
+  rankings = columns.map(column => Ranking.of(column))
+  var rng = random.new(1), fresh = random.new(1)
+  expect repair(given, places) fails :invalid_places(named) and named == places
+  expect join(columns, given, edit rng, on_contradiction, places) fails :invalid_places(_)
+  expect arrange(rankings, given, edit rng, on_contradiction, places) fails :invalid_places(_)
+  expect rng.float() == fresh.float()
+}
+
+test "giving places doesn't ask for a repair" {
+  var rng = random.new(1)
+  expect join(counting(3, 10), plain.all_pairs(3, -0.9), edit rng, places: 2) fails :contradictory([
+    0, 1, 2,
+  ])
 }
 
 fn believed<T: Ordered + Copy>(

@@ -8,8 +8,9 @@ pub fn join_ints(
   targets: [List<F64>],
   edit rng: Rng,
   on_contradiction: OnContradiction,
+  places: Int?,
 ) -> Joined<List<Int>> {
-  correlate.join(columns, targets, edit rng, on_contradiction)
+  correlate.join(columns, targets, edit rng, on_contradiction, places)
 }
 
 pub fn join_floats(
@@ -17,8 +18,9 @@ pub fn join_floats(
   targets: [List<F64>],
   edit rng: Rng,
   on_contradiction: OnContradiction,
+  places: Int?,
 ) -> Joined<List<F64>> {
-  correlate.join(columns, targets, edit rng, on_contradiction)
+  correlate.join(columns, targets, edit rng, on_contradiction, places)
 }
 
 pub fn pair_floats_with_ints(

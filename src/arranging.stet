@@ -38,6 +38,7 @@ pub fn arrange(
   targets: [List<F64>],
   edit rng: Rng,
   on_contradiction: OnContradiction,
+  places: Int?,
 ) -> Joined<List<Int>> fails Refusal {
   claim if succeeds {
     every row in result.rows { row.size == columns.size }
@@ -56,9 +57,10 @@ pub fn arrange(
   claim if succeeds { lists_changes(result.repairs, targets, result.targets) }
   claim if succeeds and agree(targets) { result.repairs.is_empty() }
   claim if succeeds and on_contradiction is :refuse { result.repairs.is_empty() }
-  claim succeeds == can_join(columns.map(column => column.size()), targets, on_contradiction)
+  claim succeeds
+    == can_join(columns.map(column => column.size()), targets, on_contradiction, places)
   claim if fails refusal {
-    is_fault_of_join(refusal, columns.map(column => column.size()), targets)
+    is_fault_of_join(refusal, columns.map(column => column.size()), targets, places)
   }
 
   claim if fails { identical(rng, old rng) }
@@ -66,7 +68,7 @@ pub fn arrange(
   row_count = if columns.is_empty() { 0 } else { columns[0].size() }
   if columns.find_where(column => column.size() != row_count) is some(at) { fail :uneven(at) }
   if targets.size != columns.size { fail :wrong_shape }
-  settled = settling.settle(targets, on_contradiction)
+  settled = settling.settle(targets, on_contradiction, places)
 
   independent = scores.uncorrelated(columns.size, row_count, edit rng)
   best = fine_columns_first(columns, independent, settled.targets)
@@ -84,17 +86,25 @@ pub spec fn can_join(
   sizes: [Int],
   targets: [List<F64>],
   on_contradiction: OnContradiction,
+  places: Int?,
 ) -> Bool {
   (every size in sizes { size == sizes[0] })
     and targets.size == sizes.size
     and settling.can_settle(targets, on_contradiction)
+    and settling.can_round_to(places)
 }
 
-// What the refusal says about the columns' sizes or the targets is true.
-pub spec fn is_fault_of_join(refusal: Refusal, sizes: [Int], targets: [List<F64>]) -> Bool {
+// What the refusal says about the columns' sizes, the targets or the places is true.
+pub spec fn is_fault_of_join(
+  refusal: Refusal,
+  sizes: [Int],
+  targets: [List<F64>],
+  places: Int?,
+) -> Bool {
   match refusal {
     :uneven(at) => 0 <= at < sizes.size and sizes[at] != sizes[0]
     :wrong_shape => not matrices.is_square(targets, sizes.size)
+    :invalid_places(_) => settling.is_fault_of_places(refusal, places)
     else => settling.is_fault_in(refusal, targets)
   }
 }

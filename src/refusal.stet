@@ -16,6 +16,8 @@ pub type Refusal =
   | contradictory(List<Int>)
   // The belief at this place in the list can't be used.
   | invalid_belief(Int, Flaw)
+  // This number of decimal places isn't from 1 to 6.
+  | invalid_places(Int)
 
 pub table Flaw   | problem: Str {
   no_such_column | "names a column that isn't there"
@@ -35,6 +37,7 @@ Refusal is Shown {
       :not_symmetric(a, b) => "columns {a} and {b} have two different targets"
       :contradictory(columns) => "the targets among columns {columns} contradict one another"
       :invalid_belief(at, flaw) => "belief {at} {flaw.problem}"
+      :invalid_places(places) => "the number of decimal places has to be from 1 to 6, not {places}"
     }
   }
 }

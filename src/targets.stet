@@ -3,6 +3,7 @@ import ./conflicts { are_columns }
 import ./matrices { Matrix, dot, is_square, is_table }
 import ./nearest
 import ./refusal { Refusal }
+import ./rounding { Places }
 
 // A table that another program computed is often symmetric, with ones on its diagonal, only to
 // within rounding.
@@ -30,20 +31,33 @@ Repair is Shown {
 // Targets that agree with one another, and every change that it took to make them agree.
 pub data Settled { targets: Matrix, repairs: List<Repair> }
 
-pub fn settle(requested: [List<F64>], on_contradiction: OnContradiction) -> Settled fails Refusal {
+pub fn settle(
+  requested: [List<F64>],
+  on_contradiction: OnContradiction,
+  places: Int? = none,
+) -> Settled fails Refusal {
   claim if succeeds { is_table(result.targets) and is_consistent(result.targets) }
   claim if succeeds { lists_changes(result.repairs, requested, result.targets) }
   claim if succeeds and agree(requested) { result.repairs.is_empty() }
   claim if succeeds and on_contradiction is :refuse { result.repairs.is_empty() }
-  claim succeeds == can_settle(requested, on_contradiction)
-  claim if fails refusal { is_fault_in(refusal, requested) }
+  claim succeeds == (can_settle(requested, on_contradiction) and can_round_to(places))
+  claim if fails refusal {
+    is_fault_in(refusal, requested) or is_fault_of_places(refusal, places)
+  }
+
+  valid_places: Places? = if places is some(count) {
+    Places.of(count) else fail :invalid_places(count)
+  } else {
+    none
+  }
 
   targets = well_formed(requested)
   if is_consistent(targets) { return Settled { targets, repairs: [] } }
   match on_contradiction {
     :refuse => fail :contradictory(conflicting_columns(requested))
     :repair => {
-      repaired = nearest_consistent(targets)
+      var repaired = nearest_consistent(targets)
+      if valid_places is some(count) { repaired = rounding.to_places(targets, repaired, count) }
       Settled { repairs: changes(requested, repaired), targets: repaired }
     }
   }
@@ -267,8 +281,18 @@ pub spec fn is_fault_in(refusal: Refusal, requested: [List<F64>]) -> Bool {
       and not is_rounding_of(requested[i][j], requested[j][i])
     :contradictory(columns) =>
       is_well_formed(requested) and is_conflict(requested, columns) and not agree(requested)
-    :wrong_shape | :uneven(_) | :unordered(_, _) | :invalid_belief(_, _) => false
+    :wrong_shape | :uneven(_) | :unordered(_, _) | :invalid_belief(_, _) | :invalid_places(_) =>
+      false
   }
+}
+
+// The limits are written out again, so that a slip in `Places` doesn't move them.
+pub spec fn can_round_to(places: Int?) -> Bool {
+  if places is some(count) { 1 <= count <= 6 } else { true }
+}
+
+pub spec fn is_fault_of_places(refusal: Refusal, places: Int?) -> Bool {
+  refusal is :invalid_places(count) and places == count and not can_round_to(places)
 }
 
 // All that can be wrong with a single target is its range.
