@@ -15,7 +15,8 @@ import ./src/refusal
 import ./src/reordering { column_of, is_reordering, keeps_values }
 import ./src/shortfalls as missing { lists_shortfalls }
 import ./src/targets as settling {
-  agree, can_round_to, can_settle, is_consistent, is_fault_in, is_fault_of_places, lists_changes,
+  agree, are_rounded, can_round_to, can_settle, is_consistent, is_fault_in, is_fault_of_places,
+  lists_changes,
 }
 
 pub type Joined<Row> = arranging.Joined<Row>
@@ -61,6 +62,7 @@ pub fn join<T: Ordered + Copy>(
 
   claim if succeeds { is_table(result.targets) and is_consistent(result.targets) }
   claim if succeeds { lists_changes(result.repairs, targets, result.targets) }
+  claim if succeeds { are_rounded(result.repairs, places) }
   claim if succeeds and agree(targets) { result.repairs.is_empty() }
   claim if succeeds and on_contradiction is :refuse { result.repairs.is_empty() }
 
@@ -174,6 +176,7 @@ pub fn arrange(
   claim if succeeds { is_report(result.achieved, varying(columns)) }
   claim if succeeds { is_table(result.targets) and is_consistent(result.targets) }
   claim if succeeds { lists_changes(result.repairs, targets, result.targets) }
+  claim if succeeds { are_rounded(result.repairs, places) }
   claim if succeeds and agree(targets) { result.repairs.is_empty() }
   claim if succeeds and on_contradiction is :refuse { result.repairs.is_empty() }
   claim succeeds
@@ -194,6 +197,7 @@ pub fn arrange(
 pub fn repair(targets: [List<F64>], places: Int? = none) -> Settled fails Refusal uses nothing {
   claim if succeeds { is_table(result.targets) and is_consistent(result.targets) }
   claim if succeeds { lists_changes(result.repairs, targets, result.targets) }
+  claim if succeeds { are_rounded(result.repairs, places) }
   claim if succeeds and agree(targets) { result.repairs.is_empty() }
   claim succeeds == (can_settle(targets, :repair) and can_round_to(places))
   claim if fails refusal {

@@ -5,7 +5,9 @@ import ./ranks { Ranking, is_report, varying }
 import ./refusal { Refusal }
 import ./reordering { column_of, is_reordering }
 import ./scores
-import ./targets as settling { OnContradiction, Repair, agree, is_consistent, lists_changes }
+import ./targets as settling {
+  OnContradiction, Repair, agree, are_rounded, is_consistent, lists_changes,
+}
 
 // The search ends once every correlation is this close, which is half a unit in the third decimal
 // place, or after this many passes in all, or this many in a row that came no closer.
@@ -55,6 +57,7 @@ pub fn arrange(
   claim if succeeds { is_report(result.achieved, varying(columns)) }
   claim if succeeds { is_table(result.targets) and is_consistent(result.targets) }
   claim if succeeds { lists_changes(result.repairs, targets, result.targets) }
+  claim if succeeds { are_rounded(result.repairs, places) }
   claim if succeeds and agree(targets) { result.repairs.is_empty() }
   claim if succeeds and on_contradiction is :refuse { result.repairs.is_empty() }
   claim succeeds
@@ -76,8 +79,6 @@ pub fn arrange(
     List.filled_by(columns.size, i => columns[i].shuffle_ties(best.positions[i], edit rng))
   rows = List.filled_by(row_count, row => positions.map(column => column[row]))
   prove every i in 0..columns.size { column_of(rows, i) == positions[i] }
-  prove arranged_ranks(columns, rows)
-    == range_list(0, columns.size).map(i => columns[i].ranks_at(best.positions[i]))
   Joined { rows, achieved: best.achieved, targets: settled.targets, repairs: settled.repairs }
 }
 

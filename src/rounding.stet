@@ -3,7 +3,7 @@
 // A repair is at the very edge of what's possible, so rounding each target to its nearest often
 // brings the contradiction back.
 import ./blocks
-import ./matrices { Matrix }
+import ./matrices { Matrix, is_square, is_table }
 import ./partial
 import ./targets { is_consistent }
 
@@ -32,12 +32,17 @@ const polishing_work = 2_000_000_000
 // Each target above the diagonal in units of the last place, or none where it's left as given.
 type Digits = List<List<Int?>>
 
-// `scale` is how many units of the last place make 1.
-type Rounding { given: Matrix, unrounded: Matrix, scale: Int }
+type Rounding { given: Matrix, unrounded: Matrix, places: Places }
+
+// How many units of the last place make 1.
+fn Rounding.scale(self) -> Int { 10.pow(@places) }
 
 // `unrounded` is the repair of the targets that were `given`.
 pub fn to_places(given: Matrix, unrounded: Matrix, places: Places) -> Matrix {
-  rounding = Rounding { given, unrounded, scale: 10.pow(places) }
+  proved require is_table(given)
+  claim is_table(result) and is_consistent(result) and changes_have_places(given, result, places)
+
+  rounding = Rounding { given, unrounded, places }
   by_group = rounding.table_of(rounding.search_each_group())
   if is_consistent(by_group) { return by_group }
 
@@ -58,7 +63,7 @@ fn Rounding.search_each_group(self) -> Digits {
     if is_consistent(given) { continue }
 
     found =
-      Rounding { given, unrounded: matrices.block(@unrounded, columns), scale: @scale }.search()
+      Rounding { given, unrounded: matrices.block(@unrounded, columns), places: @places }.search()
     for a, i in columns {
       for b, j in columns { digits[i][j] = found[a][b] }
     }
@@ -114,7 +119,7 @@ fn Rounding.moves_from(self, nearest: Digits) -> List<Move> {
   for first, row in nearest {
     for second in first + 1..row.size {
       start = row[second] else continue
-      for units in max(start - reach, -@scale)..=min(start + reach, @scale) {
+      for units in max(start - reach, -@scale())..=min(start + reach, @scale()) {
         cost = @distance(first, second, units).powi(2) - @distance(first, second, start).powi(2)
         if units != start { moves.push(Move { first, second, units, cost }) }
       }
@@ -126,7 +131,7 @@ fn Rounding.moves_from(self, nearest: Digits) -> List<Move> {
 
 // How far these digits are from a pair's unrounded target, in units.
 fn Rounding.distance(self, i: Int, j: Int, units: Int) -> F64 {
-  (F64(units) - @unrounded[i][j] * F64(@scale)).abs()
+  (F64(units) - @unrounded[i][j] * F64(@scale())).abs()
 }
 
 // Brings one target at a time a unit closer wherever they still agree, until none can be.
@@ -164,7 +169,7 @@ fn Rounding.strays(self, digits: Digits, nearest: Digits) -> List<(Int, Int)> {
 // until it agrees. So the first targets to move are those that help most, and were nearest to being
 // rounded the other way.
 fn Rounding.pushed(self, may_move_any: Bool) -> Digits? {
-  var aims = copy @unrounded, lift = first_lift / F64(@scale)
+  var aims = copy @unrounded, lift = first_lift / F64(@scale())
   for _ in 0..max_pushes {
     digits = @nearest(@with_twins_alike(aims))
     rounded = @table_of(digits)
@@ -199,8 +204,8 @@ fn Rounding.with_twins_alike(self, aims: Matrix) -> Matrix {
 // A target with no part in the contradiction stays as given until its aim is half a unit away.
 fn Rounding.nearest(self, aims: Matrix) -> Digits {
   List.filled_by(aims.size, i => List.filled_by(aims.size, j => {
-    if not @has_part(i, j) and aims[i][j].is_near(@given[i][j], 0.5 / F64(@scale)) { return none }
-    (aims[i][j] * F64(@scale)).round().to_int() else panic("a target's aim isn't a number")
+    if not @has_part(i, j) and aims[i][j].is_near(@given[i][j], 0.5 / F64(@scale())) { return none }
+    (aims[i][j] * F64(@scale())).round().to_int() else panic("a target's aim isn't a number")
   }))
 }
 
@@ -208,9 +213,36 @@ fn Rounding.has_part(self, i: Int, j: Int) -> Bool {
   not @unrounded[i][j].is_near(@given[i][j], noise)
 }
 
-// Dividing two whole numbers rounds just once, as reading the digits does, and never gives -0.
 fn Rounding.table_of(self, digits: Digits) -> Matrix {
+  claim if is_table(@given) {
+    is_table(result) and changes_have_places(@given, result, @places)
+  }
+
   matrices.unit_symmetric(@given.size, (i, j) => {
-    if digits[i][j] is some(units) { F64(units) / F64(@scale) } else { @given[i][j] }
+    if digits[i][j] is some(units) { decimal(units, @places) } else { @given[i][j] }
   })
+}
+
+// Dividing two whole numbers rounds just once, as reading the digits does.
+fn decimal(units: Int, places: Places) -> F64 {
+  require units.abs() <= 10.pow(places)
+  claim -1.0 <= result <= 1.0 and has_places(result, places)
+
+  // Adding 0.0 changes nothing, but lets the prover see that the result isn't -0.
+  F64(units) / F64(10.pow(places)) + 0.0
+}
+
+// The number is the float that's nearest to one with this many decimal places, and isn't -0.
+pub spec fn has_places(number: F64, places: Int) -> Bool {
+  scale = [1.0, 10.0, 100.0, 1e3, 1e4, 1e5, 1e6].get(places) else return false
+  not identical(number, -0.0)
+    and any units in -1_000_000..=1_000_000 { number == F64(units) / scale }
+}
+
+spec fn changes_have_places(given: Matrix, rounded: Matrix, places: Int) -> Bool {
+  is_square(given, given.size) and is_square(rounded, given.size) and every i in 0..given.size {
+    every j in i + 1..given.size {
+      identical(rounded[i][j], given[i][j]) or has_places(rounded[i][j], places)
+    }
+  }
 }

@@ -38,6 +38,7 @@ pub fn settle(
 ) -> Settled fails Refusal {
   claim if succeeds { is_table(result.targets) and is_consistent(result.targets) }
   claim if succeeds { lists_changes(result.repairs, requested, result.targets) }
+  claim if succeeds { are_rounded(result.repairs, places) }
   claim if succeeds and agree(requested) { result.repairs.is_empty() }
   claim if succeeds and on_contradiction is :refuse { result.repairs.is_empty() }
   claim succeeds == (can_settle(requested, on_contradiction) and can_round_to(places))
@@ -56,8 +57,13 @@ pub fn settle(
   match on_contradiction {
     :refuse => fail :contradictory(conflicting_columns(requested))
     :repair => {
-      var repaired = nearest_consistent(targets)
-      if valid_places is some(count) { repaired = rounding.to_places(targets, repaired, count) }
+      unrounded = nearest_consistent(targets)
+      repaired = if valid_places is some(count) {
+        rounding.to_places(targets, unrounded, count)
+      } else {
+        unrounded
+      }
+
       Settled { repairs: changes(requested, repaired), targets: repaired }
     }
   }
@@ -289,6 +295,12 @@ pub spec fn is_fault_in(refusal: Refusal, requested: [List<F64>]) -> Bool {
 // The limits are written out again, so that a slip in `Places` doesn't move them.
 pub spec fn can_round_to(places: Int?) -> Bool {
   if places is some(count) { 1 <= count <= 6 } else { true }
+}
+
+// With places, no repaired target has more than that many.
+pub spec fn are_rounded(repairs: [Repair], places: Int?) -> Bool {
+  count = places else return true
+  every repair in repairs { rounding.has_places(repair.repaired, count) }
 }
 
 pub spec fn is_fault_of_places(refusal: Refusal, places: Int?) -> Bool {
