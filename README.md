@@ -47,6 +47,30 @@ for change in repaired.repairs { Console.print("{change}") }  // Each -0.9 becom
 
 Columns of unequal length, a NaN and a malformed table are always refused. src/refusal.stet lists the cases.
 
+### Repairs in a few decimal places
+Give `places`, from 1 to 6, to `join`, `arrange` or `repair`, and the repaired targets are ready for a report. They're the very ones that are used, so giving the returned table with the same random numbers gives the same rows.
+
+```stet
+import local/correlate
+import random
+
+fn main() {
+  var rng = random.new(1)
+  columns = List.filled_by(3, _ => List.filled_by(1000, _ => rng.normal()))
+  targets: List<List<F64>> = [[1.0, 0.9, 0.7], [0.9, 1.0, 0.3], [0.7, 0.3, 1.0]]
+
+  joined = correlate.join(columns, targets, edit rng, :repair, places: 2)
+  for change in joined.repairs { Console.print("{change}") }  // Just 0.9 changes, to 0.89.
+  Console.print("{correlate.repair(targets, places: 2).targets[0]}")  // [1, 0.89, 0.7]
+}
+```
+
+- Each target that the repair changes has at most that many places. It's the number that you'd get by typing its digits, and is never -0. One that ends up as you gave it isn't listed.
+- A table that needs no repair comes back as you gave it, and so do targets with no part in the contradiction. The exception is when the search finds no rounding that agrees around those, as when they tie a repaired target to 0.76068985. Then some of them are changed too, and listed.
+- Any other number of places is refused with `:invalid_places(places)`, even if nothing needs repairing.
+
+The targets still have to agree, so one isn't always rounded to its nearest, and equal ones may be rounded differently. Up to about five columns, you usually get the closest rounding to the unrounded repair, by least squares. Among 20 columns the furthest target moves by about 1 in the last place, and among 300 by about 3. If the columns all follow just one or two others, that can be 2 and 20, so a single place can then lose most of a large table's correlations. Two columns at 1 or -1 get matching targets, which can move those by a further 0.0001. Rounding adds up to half a second for 100 columns, and 3 seconds for 300.
+
 ## Beliefs
 If you only have an opinion on some pairs, give a list of beliefs, in any order. A pair that you don't name is *blank*. Mark a belief as *firm* if a repair mustn't change it.
 
@@ -77,7 +101,7 @@ fn main() {
 - **`shortfalls`** lists each belief, firm or not, that the rows miss by more than 0.01, or that has a constant column. Each has its columns `first` and `second`, the `target` that was used, and what was `achieved`.
 - A belief is refused with `:invalid_belief(at, flaw)` if it names a column that isn't there, a column with itself or a pair already named, or if its target isn't a number from -1 to 1. `at` is its place in the list.
 
-A repair can be further off than that if the firm beliefs are themselves exactly at the edge, in rings that hold one another so tightly that their fifteenth digits decide the answer. The worst seen, in 16,000 repairs that were drawn to be hard, was uncertain by 0.01 or more. Its targets still agreed, and kept the firm beliefs.
+A repair can miss its 0.001 if the firm beliefs are themselves exactly at the edge, in rings that hold one another so tightly that their fifteenth digits decide the answer. The worst seen, in 16,000 repairs that were drawn to be hard, was uncertain by 0.01 or more. Its targets still agreed, and kept the firm beliefs.
 
 Fifty columns with 150 beliefs take about 0.2 seconds to fill, up to 2 to repair, and up to 4 to refuse. A belief that's in no ring costs almost nothing, so a chain of 1,000 columns takes 0.2 seconds too. But the time grows as the cube of the number of beliefs that share rings: 600 among 200 columns, or nearly every pair of 50, take 15 to 40 seconds.
 
@@ -111,11 +135,12 @@ Every call ends, and uses no clock or random numbers but the generator that it's
 **The targets, from a table**
 - The returned table is symmetric, with ones on its diagonal and a number from -1 to 1 everywhere else.
 - Every pair whose returned target differs from the one requested above the diagonal is listed once, with both values, and no other pair is.
+- With places, each of those returned targets is the float that's nearest to a number with that many decimal places, and isn't -0.
 - None differs unless a repair was asked for and the request failed the check for contradictions.
 - `join_pair` uses its target as given, and accepts any from -1 to 1.
 
 **Refusals of a table**
-- A call is refused exactly when a value has a NaN, the columns' lengths differ, the table is malformed, or it fails the check for contradictions and no repair was asked for.
+- A call is refused exactly when a value has a NaN, the columns' lengths differ, the places aren't from 1 to 6, the table is malformed, or it fails the check for contradictions and no repair was asked for.
 - What a refusal says is true of the place that it names. The columns named for a contradiction fail the check together, and pass it without any one of them.
 - A refused call leaves the generator as it was.
 
@@ -129,12 +154,14 @@ Every call ends, and uses no clock or random numbers but the generator that it's
 - A refused call leaves the generator as it was.
 
 ## What's checked on every call
-- The returned targets, repaired or not, pass the check for contradictions. A repair or a filling that didn't would panic, and so would a repair of beliefs whose search gave up.
+- The returned targets, repaired, rounded or neither, pass the check for contradictions. A repair, a rounding or a filling that didn't would panic, and so would a repair of beliefs whose search gave up.
 - The search for eigenvalues panics if it takes more than 30 steps for each column, and a repair panics if it produces a NaN.
 
 ## What's only tested
 - That the check for contradictions is right, which the proofs above take on trust. It's compared with determinants, with a separate search for eigenvalues, and with the correlations of real columns.
 - That a repair is the nearest, against Higham's examples and his conditions for it, and that it leaves alone the targets that have no part in the contradiction.
+- That a rounding is found for every repair, how close it is, and that it leaves alone the targets that have no part. For three and four columns, it's compared with every rounding nearby.
+- That the rows from a rounded repair are those of the returned table.
 - That the search for a filling finds one whenever there is one, so that a blank never causes a refusal or a repair. It's compared with the exact rule for rings, and tried on tables that agree with some of their targets left out.
 - That blanks get the greatest determinant, or its limit at the edge, and that a repair of beliefs is the least and leaves alone those that have no part in it. They're compared with exact answers, with the conditions for a greatest determinant, and with a separate search.
 - That the order of the beliefs doesn't matter, that their rows are those of the returned table, and that naming every pair is the same as giving the table.
