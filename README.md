@@ -125,6 +125,11 @@ The proofs cover `arrange`, `repair` and their versions for beliefs, `join`, `jo
 
 Every call ends, and uses no clock or random numbers but the generator that it's given. The rest holds for every call that doesn't panic.
 
+Of the things that are only tested, three bear on many of these rules:
+- That the program is right about what contradicts. Below, "the check" is its own test of a table, and "the search" is its own attempt to fill the blanks between beliefs.
+- That a repair stays close to what you asked for. The proofs would allow it to change every target that isn't firm, even to 0, so long as each change is listed.
+- That the rows follow the returned targets. The proofs would hold even if the targets were ignored, so look at `achieved`.
+
 **The rows**
 - Each returned column is an exact rearrangement of its input. `arrange` and `arrange_beliefs` use each position once.
 
@@ -135,22 +140,22 @@ Every call ends, and uses no clock or random numbers but the generator that it's
 **The targets, from a table**
 - The returned table is symmetric, with ones on its diagonal and a number from -1 to 1 everywhere else.
 - Every pair whose returned target differs from the one requested above the diagonal is listed once, with both values, and no other pair is.
-- With places, each of those returned targets is the float that's nearest to a number with that many decimal places, and isn't -0.
-- None differs unless a repair was asked for and the request failed the check for contradictions.
-- `join_pair` uses its target as given, and accepts any from -1 to 1.
+- With places, each listed repair's new target has at most that many decimal places, as nearly as a float can, and isn't -0.
+- No target changes unless a repair was asked for and the table failed the check.
+- `join_pair` returns its target as given, and accepts any from -1 to 1.
 
 **Refusals of a table**
-- A call is refused exactly when a value has a NaN, the columns' lengths differ, the places aren't from 1 to 6, the table is malformed, or it fails the check for contradictions and no repair was asked for.
+- A call is refused exactly when a value has a NaN, the columns' lengths differ, the places aren't from 1 to 6, the table is malformed, or it fails the check and no repair was asked for.
 - What a refusal says is true of the place that it names. The columns named for a contradiction fail the check together, and pass it without any one of them.
 - A refused call leaves the generator as it was.
 
 **Beliefs**
 - The returned table is symmetric, with ones on its diagonal and a number from -1 to 1 everywhere else. It has each firm belief's target.
 - Every belief whose returned target differs is listed once, in order, with both values. No other pair is, so a blank never is.
-- None differs unless a repair was asked for and the beliefs failed the search for a filling that agrees.
+- No belief changes unless a repair was asked for and the beliefs failed the search.
 - The shortfalls are exactly the beliefs whose achieved correlation is missing or more than 0.01 from the returned target, in order, with both values.
-- A call is refused exactly when a value has a NaN, the columns' lengths differ, a belief is invalid, the firm beliefs fail that search, or all of them do and no repair was asked for.
-- What a refusal says is true of the place that it names. The columns named for a contradiction fail the search together, and pass it without any one of them. If the firm beliefs fail it, that's by those alone.
+- A call is refused exactly when a value has a NaN, the columns' lengths differ, a belief is invalid, the firm beliefs fail the search on their own, or the whole list fails it and no repair was asked for. The search is slightly stricter with firm beliefs.
+- What a refusal says is true of the place that it names. The columns named for a contradiction fail the search together, and pass it without any one of them. If the firm beliefs fail on their own, only they are counted.
 - A refused call leaves the generator as it was.
 
 ## What's checked on every call
@@ -158,14 +163,14 @@ Every call ends, and uses no clock or random numbers but the generator that it's
 - The search for eigenvalues panics if it takes more than 30 steps for each column, and a repair panics if it produces a NaN.
 
 ## What's only tested
-- That the check for contradictions is right, which the proofs above take on trust. It's compared with determinants, with a separate search for eigenvalues, and with the correlations of real columns.
+- That the check for contradictions is right. It's compared with determinants, with a separate search for eigenvalues, and with the correlations of real columns.
 - That a repair is the nearest, against Higham's examples and his conditions for it, and that it leaves alone the targets that have no part in the contradiction.
-- That a rounding is found for every repair, how close it is, and that it leaves alone the targets that have no part. For three and four columns, it's compared with every rounding nearby.
+- That a rounding is found for every repair, how close it is, and that it leaves alone the targets that have no part. For three and four columns, it's compared with every rounding nearby. REVIEWS.md has larger tables where it's far off, or changes a target that it could have kept.
 - That the rows from a rounded repair are those of the returned table.
 - That the search for a filling finds one whenever there is one, so that a blank never causes a refusal or a repair. It's compared with the exact rule for rings, and tried on tables that agree with some of their targets left out.
 - That blanks get the greatest determinant, or its limit at the edge, and that a repair of beliefs is the least and leaves alone those that have no part in it. They're compared with exact answers, with the conditions for a greatest determinant, and with a separate search.
 - That the order of the beliefs doesn't matter, that their rows are those of the returned table, and that naming every pair is the same as giving the table.
-- How close the correlations come to their targets, and that those between fine columns come first. The proofs would hold even if the targets were ignored.
+- How close the correlations come to their targets, and that those between fine columns come first.
 - That the rows are in random order, that tied values are placed at random, and that a constant column's targets don't affect them.
 - That rounding keeps a reported correlation from -1 to 1, and close to the textbook's.
 - That a seed repeats its rows, and the wording of the messages.
