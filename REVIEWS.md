@@ -49,3 +49,43 @@ With 8-11 at 0.94 in place of the 0.85, six such targets change, 0-1 from 0.95 t
 ### Known gaps, for the owner to decide
 - **One place can wipe out a large table.** The mean size of the targets fell from 0.72 to 0.39 for 100 columns that follow two others, and from 0.77 to 0.16 for 300. README.md warns of that kind of table, but for 300 columns of random targets it also fell from 0.11 to 0.01. The call succeeds, and only the list of repairs shows it. Should it say when a rounding is this far off?
 - **A slight nudge gets a target rounded** (NOTES.md's second question). In bug 2's table, the unrounded repair moves nothing by more than 0.0003, and 4-5 by 0.0000004. With 1 place, 49 of the 66 targets change, and 4-5 goes from 0.95 to 0.8.
+
+## 2027-01-07, at 251d351
+The last review looked at rounding and at what's reported, so this one looked at how close the rows come, and at large inputs. Tried through a built caller, with the answers checked by separate code:
+- About 2,500 joins whose targets came from known normal scores, some of them cut down to a yes or a no, to five levels, or at a floor. They had up to 20 columns, and up to a million rows. See bug 1.
+- 3,000 joins of fine and coarse columns, each again with the fine ones alone. The coarse ones never added more than 0.005 to the fine ones' worst miss.
+- 3,000 lists of beliefs about 20 to 151 columns: lags, grids, hubs, chains of triangles and random ones, many at the edge and many firm. None panicked or took over 2.3 seconds, and every returned table agreed.
+- Repairs of up to 300 columns that are all 1 or -1, banded, or nearly singular, some beside a separate group. See bug 2.
+- Targets of 1 and -1 among up to 60 columns, 2 to 10 rows, NaNs, infinities, the order of the rows, and a join of 1,000 columns. Nothing was wrong.
+
+### Bugs
+Columns count from 0, and each join is given `random.new(seed)`.
+
+**1. Strong targets for yes-or-no columns are missed by 0.02 to 0.1, though normal scores can meet them, and more rows don't cure it.** `achieved` does show the miss.
+
+- Input: a price with no ties, a column that's "yes" in a fifth of the rows, and one that's "yes" in a tenth. 0-1 is at 0.69, 0-2 at -0.51 and 1-2 at -0.16. Join them, with seed 1.
+- Right answer: each target is met to within 0.01. NOTES.md's rule 5 promises them "as far as their ties and normal scores allow", and there's no pair of fine columns to come first. The program itself reaches 0.693, -0.520 and -0.167 on these columns when it's asked for 1, -1 and -1.
+- What it did: 0-1 came to **0.593** with 1,000 rows, and **0.627** with 100,000 or a million. Seeds 2 and 3 give 0.626 and 0.625 with a million.
+
+Those targets are near the most that the ties allow. It also happens further inside, where README.md's list of misses gives no reason for it. Take two columns with no ties, one that's "yes" in half of the rows, and two that are "yes" in a hundredth, with these targets. Each line is a row, from just right of the diagonal.
+
+```
+0.945 0.812 0.171 0.171
+0.812 0.171 0.171
+0.101 0.101
+0.667
+```
+
+They're the rank correlations of normal scores that all have 0.95 with one another. With a million rows, one plain draw of such scores, with no correcting at all, met every target to within 0.0006. The program gave **0.788** or **0.789** for an 0.812, with each of seeds 1 to 3. With 17 of the rare columns in place of two, 10,000 rows and seed 1, it gave **0.704**, where the plain draw gave 0.813.
+
+**2. Without places, a repair can change and list targets that have no link to the contradiction.** The changes are tiny, and I only saw it among 200 columns or more, in tables written to eight or nine places.
+
+- Input: 203 columns. Among the first 200, i-j is cos((j - i) / 10) rounded to nine places. The last three have 0.3 with one another, and 0 with the rest. Call `repair(targets)`.
+- Right answer: each 0.3 comes back as it was, and isn't listed. README.md says that a repair "leaves alone the targets that have no part in the contradiction". The program accepts its own answer with those three put back.
+- What it did: they became **0.3000000000000001**, twice, and **0.30000000000000027**, and were listed as repairs.
+
+It's the same with 300 such columns to eight places, and with the measured correlations of 300 columns of 12 random rows, to nine.
+
+### Known gaps, for the owner to decide
+- **One blank, or one firm belief, turns an instant call into minutes.** Beliefs of 0.3 for every pair of 70 columns take 0.004 seconds in `repair_beliefs`. With the last pair left out, they took 205 seconds on a busy machine, though nothing contradicts. With every pair named, 0-1 firm at 0.9, 0-2 at 0.9 and 1-2 at -0.9, they took 250. README.md says that the time grows as a cube, but a list is the only way to make one target of a spreadsheet firm or blank. Should that be quick?
+- **Rounding can take longer than README.md's 3 seconds for 300 columns.** With i-j at 0.99^(j - i) to four places, and 2-3 at 0.22, `repair` takes 0.9 seconds, and 12 with `places: 2`.
