@@ -733,3 +733,14 @@ test "beliefs give the rows of their table, and every one that's missed is liste
   expect plan.rows.map(at => List.filled_by(column_count, i => columns[i][at[i]])) == result.rows
   expect (plan.targets, plan.repairs, plan.shortfalls) == (settled.targets, settled.repairs, missed)
 }
+
+test "a slight contradiction among 200 columns doesn't touch three that have no link to it" {
+  given = plain.table_of(203, (i, j) => {
+    if j < 200 { (F64(j - i) / 10.0).cos().round_to(9) } else if i < 200 { 0.0 } else { 0.3 }
+  })
+
+  settled = repair(given)
+  expect not settled.repairs.is_empty()
+  expect settled.repairs.filter(change => change.second >= 200) == []
+  expect bits_of(settled.targets[200..]) == bits_of(given[200..])
+}
