@@ -744,3 +744,79 @@ test "a slight contradiction among 200 columns doesn't touch three that have no 
   expect settled.repairs.filter(change => change.second >= 200) == []
   expect bits_of(settled.targets[200..]) == bits_of(given[200..])
 }
+
+// Strengthens targets that are at the edge for as long as `are_accepted` holds, to the last digit.
+fn barely_accepted(edge: [List<F64>], are_accepted: fn([List<F64>]) -> Bool) -> List<List<F64>> {
+  var accepted = copy edge, step = 1e-7
+  for _ in 0..32 {
+    next = plain.table_of(edge.size, (i, j) => (accepted[i][j] * (1.0 + step)).clamp(-1.0, 1.0))
+    if are_accepted(next) { accepted = next }
+    step /= 2.0
+  }
+
+  accepted
+}
+
+// Well inside the edge, on it, or as far past it as is allowed.
+fn agreeing_group(edit rng: Rng) -> List<List<F64>> {
+  mixed = plain.mixed_targets(9, 2 + rng.below(10), edit rng)
+  if rng.below(2) == 0 { mixed } else { barely_accepted(mixed, table => agree(table)) }
+}
+
+// A plain contradiction, an awkward one, or one whose repair is as slight as noise.
+fn contradicting_group(edit rng: Rng) -> List<List<F64>> {
+  match rng.below(3) {
+    0 => plain.all_pairs(3 + rng.below(5), -0.9)
+    1 => plain.awkward_targets(7, u32(rng.below(1 << 32)))
+    else => plain.all_pairs(14, (-1.0 - 1.1e-8) / 13.0)
+  }
+}
+
+fn expect_untouched(settled: Settled, columns: [Int], given: [List<F64>]) {
+  expect columns.all(i => bits_of([settled.targets[i]]) == bits_of([given[i]]))
+  expect not settled.repairs.any(change => columns.has(change.first) or columns.has(change.second))
+}
+
+test "a separate group that agrees comes back exactly, with or without places" (
+  places: Places,
+  seed: u32,
+) {
+  var rng = random.new(seed)
+  (contradicting, agreeing) = (contradicting_group(edit rng), agreeing_group(edit rng))
+  (given, columns) = plain.side_by_side(contradicting, agreeing, edit rng)
+  expect_untouched(repair(given), columns, given)
+  expect_untouched(repair(given, places), columns, given)
+}
+
+test "a separate group that agrees comes back exactly from beliefs too" (seed: u32) {
+  var rng = random.new(seed)
+  (contradicting, agreeing) = (plain.awkward_targets(4, seed), agreeing_group(edit rng))
+  (given, columns) = plain.side_by_side(contradicting, agreeing, edit rng)
+  var beliefs = List<Belief>()
+  for j in 0..given.size {
+    for i in 0..j { beliefs.push(loose(i, j, given[i][j])) }
+  }
+
+  // Any belief outside the group will do, since a single one can't contradict.
+  outside =
+    beliefs.find_where(belief => not columns.has(belief.first) and not columns.has(belief.second))
+  beliefs[outside else panic("no belief is outside the group")].is_firm = true
+  expect_untouched(repair_beliefs(given.size, beliefs), columns, given)
+}
+
+// The last two columns have the same target with columns 0 and 1 but for its sign, so they're
+// unrelated to the sum of the first 14, which is where the contradiction lies.
+test "a repair that's as slight as noise keeps the linked targets that have no part in it" {
+  link = each(0.1, 0.123, 0.3)
+  given = plain.table_of(16, (i, j) => {
+    if j < 14 {
+      (-1.0 - 1.1e-8) / 13.0
+    } else {
+      [link, -link].get(i) else if i == 14 { 0.3 } else { 0.0 }
+    }
+  })
+
+  settled = repair(given)
+  expect settled.repairs.size == 14 * 13 / 2
+  expect_untouched(settled, [14, 15], given)
+}

@@ -184,3 +184,20 @@ pub fn repaired(targets: [List<F64?>], firm: [List<F64?>]) -> List<List<F64>>? {
 
   none
 }
+
+// Returns a table that has these two in it, with 0 between them, and the columns of the second.
+pub fn side_by_side(
+  first: [List<F64>],
+  second: [List<F64>],
+  edit rng: random.Rng,
+) -> (List<List<F64>>, List<Int>) {
+  var sides = List.filled(first.size, 0) + List.filled(second.size, 1)
+  rng.shuffle(edit sides)
+  places = List.filled_by(sides.size, i => sides[..i].count(side => side == sides[i]))
+  whole = table_of(sides.size, (i, j) => {
+    if sides[i] != sides[j] { return 0.0 }
+    if sides[i] == 0 { first[places[i]][places[j]] } else { second[places[i]][places[j]] }
+  })
+
+  (whole, List.filled_by(sides.size, i => i).filter(i => sides[i] == 1))
+}
