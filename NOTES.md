@@ -20,6 +20,7 @@
 13. The targets that are returned and listed are the ones that were used, digit for digit. With places too, they agree, and the rows are those that the returned table gives with the same random numbers.
 14. Any table that I can have repaired without places, I can have repaired with 1 to 6.
 15. If I give no places, nothing is rounded, and no time is spent on rounding.
+16. A group of columns that agrees, and has 0 with every other column, comes back exactly as I gave it, with or without places.
 
 ## Other rules
 - A contradiction is among the targets alone. A target that ties put out of reach, such as 0.9 between a price and a column that is "yes" one time in twenty, is accepted and approached.

@@ -9,12 +9,13 @@ import ./partial { Partial }
 // Hopcroft and Tarjan's search for biconnected components (1973).
 pub fn split(targets: Partial) -> List<List<Int>> {
   size = targets.size
-  walk = Walk.of(targets)
+  links = within_groups(targets)
+  walk = Walk.of(links)
 
   // The least depth that one target links to, from each column or any that the walk reached by it.
   var highest = copy walk.depths
   for column in reverse walk.order {
-    for other, target in targets[column] {
+    for other, target in links[column] {
       if target is not none { highest[column] = min(highest[column], walk.depths[other]) }
     }
 
@@ -39,16 +40,30 @@ pub fn split(targets: Partial) -> List<List<Int>> {
   blocks
 }
 
-// Returns each set of columns that chains of targets link together, from its lowest column up.
-pub fn linked(targets: Partial) -> List<List<Int>> {
-  walk = Walk.of(targets)
-  var groups = List<List<Int>>()
+// Returns each *group*, from its lowest column up. That's a set of columns that chains of targets
+// other than 0 link together.
+pub fn groups(targets: Partial) -> List<List<Int>> {
+  walk = Walk.of(partial.table_of(targets.size, (i, j) => {
+    if targets[i][j] == 0.0 { none } else { targets[i][j] }
+  }))
+
+  var found = List<List<Int>>()
   for column in walk.order {
-    if walk.parents[column] is none { groups.push([]) }
-    groups[groups.size - 1].push(column)
+    if walk.parents[column] is none { found.push([]) }
+    found[found.size - 1].push(column)
   }
 
-  groups.map(group => group.sorted())
+  found.map(group => group.sorted())
+}
+
+// Leaves out the zeros between groups, which is what those pairs would be filled with anyway.
+fn within_groups(targets: Partial) -> Partial {
+  var kept = partial.table_of(targets.size, (_, _) => none)
+  for group in groups(targets) {
+    matrices.set_block(edit kept, group, matrices.block(targets, group))
+  }
+
+  kept
 }
 
 // A depth-first walk along the targets, which visits every column.

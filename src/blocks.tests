@@ -38,11 +38,11 @@ test "two columns share a block unless one other column, or none, keeps them apa
 test "two columns share a group exactly when targets link them" (size: plain.Width, seed: u32) {
   var rng = random.new(seed)
   targets = plain.with_blanks(plain.all_pairs(size, 0.5), edit rng)
-  groups = linked(targets)
-  expect groups.all(group => group.is_sorted())
+  found = groups(targets)
+  expect found.all(group => group.is_sorted())
   for j in 0..size {
     for i in 0..=j {
-      expect groups.count(group => group.has(i) and group.has(j))
+      expect found.count(group => group.has(i) and group.has(j))
         == Int(is_linked(targets, i, j, -1))
     }
   }

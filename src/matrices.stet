@@ -31,6 +31,12 @@ pub fn block<T: Copy>(matrix: [List<T>], indexes: [Int]) -> List<List<T>> {
   indexes.map(i => indexes.map(j => matrix[i][j]))
 }
 
+pub fn set_block<T: Copy + Owned>(edit matrix: [List<T>], indexes: [Int], entries: [List<T>]) {
+  for a, i in indexes {
+    for b, j in indexes { matrix[i][j] = entries[a][b] }
+  }
+}
+
 fn identity(size: Size) -> Matrix { unit_symmetric(size, (_, _) => 0.0) }
 
 pub simd fn dot(xs: [F64], ys: [F64]) -> F64 {
@@ -42,6 +48,7 @@ pub simd fn dot(xs: [F64], ys: [F64]) -> F64 {
 
 pub simd fn add_scaled(edit sums: [F64], factor: F64, xs: [F64]) {
   require sums.size == xs.size
+  claim if xs.size == 1 { identical(sums[0], (old sums)[0] + factor * xs[0]) }
 
   for i in 0..sums.size { sums[i] += factor * xs[i] }
 }

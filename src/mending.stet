@@ -17,6 +17,17 @@ const max_disturbance = 0.0005
 // Returns the nearest targets that agree and keep the `firm` ones, which have to agree safely.
 pub fn nearest(targets: Partial, firm: Partial) -> Partial {
   var repaired = copy targets
+  for group in blocks.groups(targets) {
+    among = matrices.block(targets, group)
+    if filling.agree(among) { continue }
+    matrices.set_block(edit repaired, group, nearest_for_group(among, matrices.block(firm, group)))
+  }
+
+  repaired
+}
+
+fn nearest_for_group(targets: Partial, firm: Partial) -> Partial {
+  var repaired = copy targets
   for columns in blocks.split(targets) {
     block = matrices.block(targets, columns)
     if filling.safely_agree(block) { continue }

@@ -2,10 +2,8 @@
 //
 // A repair is at the very edge of what's possible, so rounding each target to its nearest often
 // brings the contradiction back.
-import ./blocks
 import ./matrices { Matrix, is_square, is_table }
-import ./partial
-import ./targets { is_consistent }
+import ./targets { contradicting_groups, is_consistent }
 
 pub type Places = Int where 1 <= it <= 6
 
@@ -43,30 +41,20 @@ pub fn to_places(given: Matrix, unrounded: Matrix, places: Places) -> Matrix {
   claim is_table(result) and is_consistent(result) and changes_have_places(given, result, places)
 
   rounding = Rounding { given, unrounded, places }
-  by_group = rounding.table_of(rounding.search_each_group())
-  if is_consistent(by_group) { return by_group }
-
-  // At the very edge of the tolerance, a group can pass the check alone and fail it among others.
-  together = rounding.table_of(rounding.search())
-  if not is_consistent(together) { panic("the rounded targets contradict one another") }
-  together
+  rounded = rounding.table_of(rounding.search_each_group())
+  if not is_consistent(rounded) { panic("the rounded targets contradict one another") }
+  rounded
 }
 
-// Groups of columns that have only zeros between them can't affect one another. So each is rounded
-// apart, and one that agrees is left alone, even if the repair's arithmetic disturbed it.
 fn Rounding.search_each_group(self) -> Digits {
-  size = @given.size
-  links = partial.table_of(size, (i, j) => if @given[i][j] == 0.0 { none } else { @given[i][j] })
-  var digits: Digits = List.filled(size, List.filled(size, none))
-  for columns in blocks.linked(links) {
-    given = matrices.block(@given, columns)
-    if is_consistent(given) { continue }
-
-    found =
-      Rounding { given, unrounded: matrices.block(@unrounded, columns), places: @places }.search()
-    for a, i in columns {
-      for b, j in columns { digits[i][j] = found[a][b] }
-    }
+  var digits: Digits = List.filled(@given.size, List.filled(@given.size, none))
+  for columns in contradicting_groups(@given) {
+    (given, unrounded) = (matrices.block(@given, columns), matrices.block(@unrounded, columns))
+    matrices.set_block(
+      edit digits,
+      columns,
+      Rounding { given, unrounded, places: @places }.search(),
+    )
   }
 
   digits

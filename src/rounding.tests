@@ -158,14 +158,13 @@ test "many separate contradictions each get their closest rounding" {
   })
 }
 
-// The first is within the tolerance, but the unrounded repair takes it to the edge.
+// The first is past the edge, but within the tolerance.
 test "a separate group that agrees is left alone, even at the edge" {
   spectator = plain.all_pairs(3, each(-0.500000004, -0.5, 1.0, 0.123456789))
   expect shortened(interleaved(plain.all_pairs(3, -0.9), spectator), each(1, 6))
     == interleaved(plain.all_pairs(3, -0.5), spectator)
 }
 
-// The unrounded repair keeps even its noise here, since the changes that it needs are as small.
 test "a contradiction that's as slight as noise doesn't disturb the other targets" {
   var rng = random.new(1)
   spectator = plain.mixed_targets(41, 60, edit rng)
@@ -173,7 +172,7 @@ test "a contradiction that's as slight as noise doesn't disturb the other target
     == interleaved(plain.all_pairs(41, -0.025), spectator)
 }
 
-// Among other columns, the check adds its terms in another order, and some of these then fail it.
+// Some of these would fail the check if other columns changed the order in which it adds its terms.
 test "a group that only just passes the check can be rounded beside another" {
   var rng = random.new(each(0..20))
   mixed = plain.mixed_targets(9, 8, edit rng)

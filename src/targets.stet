@@ -1,7 +1,9 @@
 // Decides whether a table of target correlations can be used, and repairs it if the caller asks.
+import ./blocks
 import ./conflicts { are_columns }
-import ./matrices { Matrix, dot, is_square, is_table }
+import ./matrices { Matrix, add_scaled, is_square, is_table }
 import ./nearest
+import ./partial
 import ./refusal { Refusal }
 import ./rounding { Places }
 
@@ -120,28 +122,39 @@ fn is_same(a: F64, b: F64) -> Bool { (a - b).abs() <= entry_tolerance }
 
 // The correlations of real columns always form a matrix with no negative eigenvalue. That's so,
 // within the tolerance, exactly when adding it to the diagonal gives one with a Cholesky factor.
-// This reads nothing above the diagonal, so its answer only means something for a symmetric table.
-pub fn is_consistent(targets: Matrix) -> Bool {
+// This reads nothing below the diagonal, so its answer only means something for a symmetric table.
+//
+// Each sum takes its terms in order, so columns that have 0 with a group can't affect even its
+// rounding. A table passes exactly when each of its separate groups would pass alone.
+pub simd fn is_consistent(targets: Matrix) -> Bool {
   // A single target has nothing to contradict.
   claim if targets.size == 2 and is_table(targets) { result }
 
+  // Each of the factor's rows starts at the diagonal.
   var factor = Matrix()
   for i, wanted in targets {
-    invariant factor.size == i and every j, earlier in factor { earlier.size == j + 1 }
-    invariant if i == 1 and is_table(targets) { 1.0 <= factor[0][0] <= 2.0 }
-
-    var row = List<F64>()
-    for j, earlier in factor {
-      invariant row.size == j
-      invariant if i == 1 and j == 1 and is_table(targets) { row[0].abs() <= 1.0 + 1e-12 }
-
-      row.push((wanted[j] - dot(row, earlier[..j])) / earlier[j])
+    invariant factor.size == i
+    invariant if i == 1 and targets.size == 2 and is_table(targets) {
+      factor[0].size == 2 and factor[0][1].abs() <= 1.0 + 1e-12
     }
 
-    unexplained = wanted[i] + eigenvalue_tolerance - dot(row, row)
-    if not (unexplained > 0.0) { return false }
-    row.push(unexplained.sqrt())
-    factor.push(row)
+    var row = copy wanted[i..]
+    row[0] += eigenvalue_tolerance
+    for j, earlier in factor {
+      invariant row.size == wanted.size - i
+      invariant if j == 0 and is_table(targets) { row[0] == 1.0 + eigenvalue_tolerance }
+      invariant if i == 0 and targets.size == 2 and is_table(targets) {
+        identical(row[1], wanted[1])
+      }
+
+      invariant if j == 1 and targets.size == 2 and is_table(targets) { row[0] > 0.0 }
+
+      add_scaled(edit row, -earlier[i - j], earlier[i - j..])
+    }
+
+    if not (row[0] > 0.0) { return false }
+    root = row[0].sqrt()
+    factor.push(row.map(entry => entry / root))
   }
 
   true
@@ -178,18 +191,44 @@ pub fn nearest_consistent(targets: Matrix) -> Matrix {
   proved require is_table(targets)
   claim result.size == targets.size and is_table(result) and is_consistent(result)
 
-  found = nearest.correlation_matrix(targets)
-  quiet = matrices.unit_symmetric(targets.size, (i, j) => {
-    if (found[i][j] - targets[i][j]).abs() <= repair_noise { targets[i][j] } else { found[i][j] }
+  var found = copy targets
+  for columns in contradicting_groups(targets) {
+    matrices.set_block(edit found, columns, nearest_for_group(matrices.block(targets, columns)))
+  }
+
+  repaired = matrices.unit_symmetric(targets.size, (i, j) => {
+    if not (-1.0 <= found[i][j] <= 1.0) { panic("a repaired target is out of range") }
+    found[i][j]
   })
 
-  // Among many columns, changes as small as noise can add up to one that's needed.
-  if is_consistent(quiet) { return quiet }
-  if not is_consistent(found) {
+  if not is_consistent(repaired) {
     panic("the nearest correlation matrix has a negative eigenvalue")
   }
 
-  found
+  repaired
+}
+
+// Groups of columns that have only zeros between them can't affect one another. So each of these is
+// repaired apart, and any other is left alone.
+pub fn contradicting_groups(targets: Matrix) -> List<List<Int>> {
+  blocks.groups(partial.table_of(targets.size, (i, j) => targets[i][j]))
+    .filter(columns => not is_consistent(matrices.block(targets, columns)))
+}
+
+fn nearest_for_group(targets: Matrix) -> Matrix {
+  found = nearest.correlation_matrix(targets)
+  quiet = without_noise(found, targets, repair_noise)
+  if is_consistent(quiet) { return quiet }
+
+  // Among many columns, changes as small as noise can add up to one that's needed. Those below this
+  // limit can't move an eigenvalue by more than half of the tolerance.
+  without_noise(found, targets, eigenvalue_tolerance / F64(2 * targets.size))
+}
+
+fn without_noise(found: Matrix, targets: Matrix, noise: F64) -> Matrix {
+  matrices.unit_symmetric(targets.size, (i, j) => {
+    if found[i][j].is_near(targets[i][j], noise) { targets[i][j] } else { found[i][j] }
+  })
 }
 
 pub fn changes(before: [List<F64>], after: [List<F64>]) -> List<Repair> {
