@@ -9,7 +9,7 @@
 2. The correlations that are reported are those of the rows that I was given, with ties sharing their ranks.
 3. Targets that contradict one another are never used as they are. They're refused, unless I asked for a repair.
 4. Every target that a repair changed is listed, with what I asked for and what was used. Targets that agree are left alone.
-5. With enough rows, the columns move together as I asked, as far as their ties and normal scores allow.
+5. With enough rows, targets that normal scores can meet are met to within 0.01, whatever the ties. 100,000 rows are enough where no repeated value is rarer than one in a hundred. Other targets are approached as far as ties and normal scores allow.
 6. The same columns, targets and random numbers give the same rows.
 7. A coarse column never costs me a target between two fine columns. A column is coarse if some repeated value fills more than a tenth of its rows, and any other is fine. With enough rows, the fine columns meet their targets as closely as if they were joined alone, give or take 0.01, in any order, and for repaired targets too.
 8. Where a value stood in my list has no bearing on which of its tied rows it gets. In `arrange`, `join` and `join_pair`, values that tie are placed among their rows at random, from the generator that I pass, with every order equally likely, whatever the other columns hold.

@@ -5,6 +5,7 @@ import ./ranks { Ranking, is_report, varying }
 import ./refusal { Refusal }
 import ./reordering { column_of, is_reordering }
 import ./scores
+import ./steering { Course }
 import ./targets as settling {
   OnContradiction, Repair, agree, are_rounded, is_consistent, lists_changes,
 }
@@ -17,6 +18,18 @@ const max_idle_passes = 8
 
 // Fine columns that all come this close to their targets have lost nothing to the coarse ones.
 const undisturbed = 0.005
+
+// A target is met if it's missed by no more than this. Steering tries for half of that.
+const met = 0.01
+
+// Steering ends after this many passes in all, or this many in a row that didn't take a tenth off
+// the largest miss. It gives up sooner, like the first search, if that miss is still wide.
+const max_steered_passes = 100
+const max_idle_steered_passes = 25
+const wide_miss = 0.03
+
+// The most rounds that it spends between two passes, on balancing the pairs.
+const max_rounds = 300
 
 // What a pair's step is multiplied by when it overshoots, and when it falls well short. Their
 // product is below 1, so a step that does each in turn dies down.
@@ -74,7 +87,8 @@ pub fn arrange(
   settled = settling.settle(targets, on_contradiction, places)
 
   independent = scores.uncorrelated(columns.size, row_count, edit rng)
-  best = fine_columns_first(columns, independent, settled.targets)
+  rough = fine_columns_first(columns, independent, settled.targets)
+  best = steered(columns, independent, settled.targets, rough)
   positions =
     List.filled_by(columns.size, i => columns[i].shuffle_ties(best.positions[i], edit rng))
   rows = List.filled_by(row_count, row => positions.map(column => column[row]))
@@ -147,7 +161,7 @@ fn fine_columns_first(columns: [Ranking], independent: [List<F64>], targets: Mat
   claim result.is_faithful_to(columns)
 
   together = closest_attempt(columns, independent, targets, Held {})
-  fine = List.filled_by(columns.size, i => i).filter(i => not columns[i].is_coarse())
+  fine = fine_among(columns)
   fine_misses = matrices.block(together.misses(targets), fine)
   if fine.size == columns.size or are_within(fine_misses, undisturbed) { return together }
 
@@ -157,6 +171,65 @@ fn fine_columns_first(columns: [Ranking], independent: [List<F64>], targets: Mat
   held = Held { indexes: fine, positions: alone.positions, aims: alone.aims }
   closest_attempt(columns, independent, targets, held)
 }
+
+fn fine_among(columns: [Ranking]) -> List<Int> {
+  claim every i in result { 0 <= i < columns.size }
+
+  List.filled_by(columns.size, i => i).filter(i => not columns[i].is_coarse())
+}
+
+// Near the most that ties allow, a correlation hardly follows its aim. The first search then pushes
+// that aim until no scores can have them all, and every pair pays for it. So if the targets that it
+// missed may be within reach, this goes on with scores that always stay possible.
+fn steered(
+  columns: [Ranking],
+  independent: [List<F64>],
+  targets: Matrix,
+  take rough: Attempt,
+) -> Attempt {
+  proved require rough.is_faithful_to(columns)
+  claim result.is_faithful_to(columns)
+
+  fine = fine_among(columns)
+  var best = rough, best_misses = best.misses(targets)
+  if fine.size == columns.size
+      or are_within(best_misses, met / 2.0)
+      or not are_within(matrices.block(best_misses, fine), met)
+      or not ranks.could_reach(columns, targets, met) {
+    return best
+  }
+
+  // That many rounds take about as long as a pass.
+  rounds = min(max_rounds, 1 + independent[0].size / columns.size)
+  var course = Course(scores.weights_for(best.aims)), record = F64.infinity(), idle_passes = 0
+  for _ in 0..max_steered_passes {
+    invariant best.is_faithful_to(columns)
+
+    next = follow(columns, independent, course.weights, course.aims(), Held {})
+    misses = next.misses(targets)
+    worst = largest(misses)
+    if worst <= met / 2.0 { return next }
+
+    // The fine columns only give up any ground so that every target can be met.
+    is_fair = worst <= met or are_within(matrices.block(misses, fine), undisturbed)
+    if is_fair and standing(misses) < standing(best_misses) { (best, best_misses) = (next, misses) }
+
+    (record, idle_passes) = if worst < 0.9 * record {
+      (worst, 0)
+    } else {
+      (record, idle_passes + 1)
+    }
+
+    patience = if record > wide_miss { max_idle_passes } else { max_idle_steered_passes }
+    if idle_passes >= patience { break }
+    course.correct(misses, rounds)
+  }
+
+  best
+}
+
+// Meeting every target counts first, and then the least squares.
+fn standing(misses: Matrix) -> (Bool, F64) { (largest(misses) > met, squared_error(misses)) }
 
 // A single pass misses by chance, and falls well short where many values tie. So each further pass
 // moves its aim by what the last one missed, and the one with the least squared error is kept.
@@ -221,9 +294,11 @@ fn Attempt.misses(self, targets: Matrix) -> Matrix {
   }))
 }
 
-fn are_within(misses: Matrix, limit: F64) -> Bool {
-  misses.all(row => row.all(miss => miss.abs() <= limit))
+fn largest(misses: Matrix) -> F64 {
+  misses.flat_map(row => row.map(miss => miss.abs())).max() else 0.0
 }
+
+fn are_within(misses: Matrix, limit: F64) -> Bool { largest(misses) <= limit }
 
 fn squared_error(misses: Matrix) -> F64 { misses.sum(row => dot(row, row)) }
 
@@ -232,7 +307,20 @@ fn attempt(columns: [Ranking], independent: [List<F64>], aims: Matrix, held: Hel
   proved require held.fits(columns)
   claim result.is_faithful_to(columns)
 
-  weights = scores.weights_around(aims, held.indexes, held.aims)
+  follow(columns, independent, scores.weights_around(aims, held.indexes, held.aims), aims, held)
+}
+
+// The same pass, from weights that give those scores.
+fn follow(
+  columns: [Ranking],
+  independent: [List<F64>],
+  weights: Matrix,
+  aims: Matrix,
+  held: Held,
+) -> Attempt {
+  proved require held.fits(columns)
+  claim result.is_faithful_to(columns)
+
   positions = List.filled_by(columns.size, i => {
     if held.indexes.find(i) is some(at) { return held.positions[at] }
     columns[i].follow(scores.mix(independent, weights[i]))

@@ -174,6 +174,22 @@ pub fn correlations(columns: [List<Int>]) -> List<List<F64?>> {
   List.filled_by(columns.size, i => List.filled_by(columns.size, j => lower[max(i, j)][min(i, j)]))
 }
 
+// Whether ties let each pair, taken alone, come this close to its target. Two columns are most
+// correlated when both rise, and least when one falls.
+internal fn could_reach(columns: [Ranking], targets: [List<F64>], allowed_miss: F64) -> Bool {
+  rising = columns.map(column => column.order.map(at => F64(column.ranks[at])))
+  lengths = rising.map(ranks => dot(ranks, ranks).sqrt())
+  for i, ranks in rising {
+    falling = ranks.reversed()
+    for j in 0..i {
+      most = if targets[i][j] < 0.0 { -dot(falling, rising[j]) } else { dot(ranks, rising[j]) }
+      if (targets[i][j].abs() - allowed_miss) * lengths[i] * lengths[j] > most { return false }
+    }
+  }
+
+  true
+}
+
 // A symmetric table with an entry for each pair of columns, which is none unless both of them vary.
 pub spec fn is_report(table: [List<F64?>], does_vary: [Bool]) -> Bool {
   table.size == does_vary.size

@@ -62,3 +62,23 @@ test "rounding never takes a correlation past 1 or -1" (ranks: List<i32>) {
 test "values follow the order of their scores" {
   expect Ranking.of(["b", "c", "a"]).follow([0.5, -2.0, -0.1]) == [1, 2, 0]
 }
+
+// An event that comes one time in twenty can have at most 0.3775 with a price, and from -0.1147 to
+// 0.4588 with one that comes one time in five.
+test "a target is within reach up to the most that its pair's ties allow" {
+  (rare, common) = (List.filled_by(200, row => row < 10), List.filled_by(200, row => row < 40))
+  (prices, constant) = (List.filled_by(200, row => row), List.filled(200, 7))
+  cases = [
+    (Ranking.of(prices), 0.38, 0.39),
+    (Ranking.of(prices), -0.38, -0.39),
+    (Ranking.of(common), 0.46, 0.47),
+    (Ranking.of(common), -0.12, -0.13),
+  ]
+
+  for (other, near, far) in cases {
+    expect could_reach([Ranking.of(rare), other], plain.all_pairs(2, near), 0.01)
+    expect not could_reach([Ranking.of(rare), other], plain.all_pairs(2, far), 0.01)
+  }
+
+  expect could_reach([Ranking.of(rare), Ranking.of(constant)], plain.all_pairs(2, 1.0), 0.01)
+}
