@@ -1,6 +1,7 @@
 // Settles beliefs about nearly every pair of 70 columns as a user's program would, against the
 // clock.
-import correlate { Belief, Settled }
+import correlate { Belief, Ranking, Settled }
+import random { Rng }
 
 const size = 70
 
@@ -50,7 +51,48 @@ fn check_one_firm() {
   }
 }
 
+// Plain contradictions, slight ones, ones that take many columns, and tables at the edge.
+fn drawn_table(kind: Int, edit rng: Rng) -> List<Belief> {
+  angles = List.filled_by(size, _ => 6.0 * rng.float())
+  drawn = List.filled_by(size, _ => List.filled_by(size, _ => 2.0 * rng.float() - 1.0))
+  every_pair((i, j) => match kind {
+    0 => drawn[i][j]
+    1 => (angles[i] - angles[j]).cos()
+    2 => (angles[i] - angles[j]).cos().round_to(6)
+    3 => -1.0 / 58.0
+    4 => if (i, j) == (30, 31) { 0.2 } else { 0.95.powi(j - i) }
+    else => if j < 50 { -0.1 } else if i >= 50 { 1.0 } else { 0.05 * (-1.0).powi(i) }
+  })
+}
+
+// Ten pairs in a chain are blank, and the ten between them are firm, at 1 or as they were drawn.
+fn check_drawn(kind: Int, are_twins: Bool) {
+  var rng = random.new(kind)
+  beliefs = drawn_table(kind, edit rng).filter_map(belief => {
+    if belief.second != belief.first + 1 or belief.first >= 20 { return belief }
+    if belief.first % 2 == 1 { return none }
+    Belief { ..belief, target: if are_twins { 1.0 } else { belief.target }, is_firm: true }
+  })
+
+  settled = repaired(beliefs)
+  if not correlate.repair(settled.targets).repairs.is_empty() { panic("the targets contradict") }
+  if beliefs.any(b => b.is_firm and settled.targets[b.first][b.second] != b.target) {
+    panic("a firm belief was changed")
+  }
+
+  start = Clock.monotonic()
+  columns = List.filled(size, Ranking.of([1, 2]))
+  is_refused = correlate.arrange_beliefs(columns, beliefs, edit rng).rows.is_empty() catch _ {
+    true
+  }
+
+  expect_quick(start)
+  if is_refused == settled.repairs.is_empty() { panic("the refusal and the repair disagree") }
+}
+
 fn main() {
+  for kind in 0..6 { check_drawn(kind, false) }
+  for kind in [1, 4] { check_drawn(kind, true) }
   check_one_blank()
   check_one_firm()
 }
