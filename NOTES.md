@@ -51,4 +51,4 @@
 - Beliefs that name every pair, with none firm, are treated just as that table is.
 - Beliefs contradict when every way of filling the blanks has an eigenvalue below about -1e-8, as for a table. Firm ones have to come within 9e-10, which leaves a repair some room to work around them.
 - A shortfall is a belief whose achieved correlation is missing, or more than 0.01 from the target used. They're ordered as repairs are, and blanks are never listed.
-- Fifty columns with 150 beliefs take a few seconds at most, even to repair or refuse.
+- Fifty columns with 150 beliefs take a few seconds at most, even to repair or refuse. So do up to 70 columns with at most ten blanks and ten firm beliefs.

@@ -14,6 +14,7 @@
 //
 // In a repair, some targets are *loose*. Each moves by give * weight, and adds half of
 // give * weight^2 to the cost. As the *give* shrinks, that leads to the least squares.
+import ./curvature { Curvature, Method, quickest_method }
 import ./matrices { Matrix }
 import ./partial { Partial }
 import ./precise { Factor, Precise, dot }
@@ -28,15 +29,21 @@ const fully_settled = 1e-11
 const most_give = 1e-7
 const least_give = 1e-18
 
+// Rounding keeps larger weights than this from settling fully.
+const largest_weight = 1e23
+
+// Enough slack to cover the rounding of targets to floats.
+const rounding_slack = 1e-13
+
 // Each slack takes about 5 steps, and hard cases a few dozen.
 const max_steps = 200
 const max_whole_steps = 8
 
 // A target on or above the diagonal. One that's on it has half of the inverse's entry as its
 // weight.
-data Term { first: Int, second: Int, target: F64, is_loose: Bool }
+pub data Term { first: Int, second: Int, target: F64, is_loose: Bool }
 
-type Search { size: Size, terms: List<Term>, slack: F64 = 1.0, give: F64 = 1.0 }
+type Search { size: Size, terms: List<Term>, method: Method, slack: F64 = 1.0, give: F64 = 1.0 }
 
 // Weights that make an inverse with positive eigenvalues.
 type Point { weights: List<Precise>, inverse: Factor, cost: Precise }
@@ -46,7 +53,7 @@ type Survey {
   search: Search,
   point: Point,
   table: List<List<Precise>>,
-  curvature: Factor,
+  curvature: Curvature,
   step: List<Precise>,
   decrement: F64,
 }
@@ -61,12 +68,39 @@ pub fn greatest_determinant(targets: Partial, slack: F64) -> Matrix? {
 // Returns `least_slack` if that leaves room for a table, and otherwise the least power of ten that
 // does.
 pub fn slack_needed(targets: Partial, least_slack: F64) -> F64? {
-  if not partial.has_blank(targets) {
-    rows = targets.map(row => row.filter_map(target => target.map(value => Precise.of(value))))
-    return shrinking_to(least_slack).last_where(slack => are_eigenvalues_above(rows, -slack))
-  }
-
   (try Search.of(targets, targets).start()).tighten(least_slack).1
+}
+
+// Whether this slack leaves room for a table. Columns with no blank are eliminated first, so that
+// the search only covers the others, by their correlations once those columns are accounted for.
+pub fn has_room(targets: Partial, slack: F64) -> Bool {
+  complete = partial.complete_columns(targets)
+  others = List.filled_by(targets.size, i => i).filter(i => not complete.has(i))
+  factor = Factor.of(complete.map(i => complete.map(j => entry_of(targets, i, j, slack))))
+    else return false
+  links = others.map(i => complete.map(j => entry_of(targets, i, j, slack)))
+  shares = links.map(link => factor.solve(link))
+  rest = List.filled_by(others.size, a => List.filled_by(others.size, b => {
+    (i, j) = (others[a], others[b])
+    if targets[i][j] is none {
+      none
+    } else {
+      some(entry_of(targets, i, j, slack).minus(dot(shares[a], links[b])).high)
+    }
+  }))
+
+  variances = List.filled_by(others.size, a => rest[a][a] else panic("a blank on the diagonal"))
+  if not variances.all(variance => variance > 0.0) { return false }
+  scaled = partial.table_of(
+    others.size,
+    (a, b) => rest[a][b].map(entry => entry / (variances[a] * variances[b]).sqrt()),
+  )
+  others.is_empty() or slack_needed(scaled, rounding_slack) == rounding_slack
+}
+
+fn entry_of(targets: Partial, i: Int, j: Int, slack: F64) -> Precise {
+  target = targets[i][j] else panic("a blank has no entry")
+  Precise.of(target).plus(Precise.of(if i == j { slack } else { 0.0 }))
 }
 
 // How far a loose target moved, and the rate at which that varies with the log of both the slack
@@ -139,6 +173,7 @@ fn Survey.follow(take self, stages: [(F64, F64)]) -> Survey? {
   var survey = self
   for (slack, give) in stages {
     survey = survey.advance(slack, give) else break
+    if survey.point.weights.any(weight => weight.high.abs() > largest_weight) { break }
     passed.push((survey.search, survey.point))
   }
 
@@ -171,7 +206,7 @@ fn Survey.tangent(self, slack: F64, give: F64) -> List<Precise> {
   }))
 }
 
-fn Term.on_diagonal(self) -> F64 {
+pub fn Term.on_diagonal(self) -> F64 {
   if @first == @second { 1.0 } else { 0.0 }
 }
 
@@ -185,7 +220,7 @@ fn Search.of(targets: Partial, held: Partial) -> Search {
     }
   }
 
-  Search { size: targets.size, terms }
+  Search { size: targets.size, method: quickest_method(targets.size, terms), terms }
 }
 
 // How far the term's entry should be above its target.
@@ -200,13 +235,19 @@ fn Search.aims(self, weights: [Precise]) -> List<Precise> {
   })
 }
 
-fn Search.point_at(self, take weights: List<Precise>) -> Point? {
+// The inverse of the table that these weights give.
+fn Search.inverse_from(self, weights: [Precise]) -> List<List<Precise>> {
   var rows = List.filled(@size, List.filled(@size, precise.zero))
   for at, term in @terms {
-    rows[term.first][term.second] = weights[at].scaled(1.0 + term.on_diagonal())
+    entry = weights[at].scaled(1.0 + term.on_diagonal())
+    (rows[term.first][term.second], rows[term.second][term.first]) = (entry, entry)
   }
 
-  inverse = try Factor.of(rows)
+  rows
+}
+
+fn Search.point_at(self, take weights: List<Precise>) -> Point? {
+  inverse = try Factor.of(@inverse_from(weights))
 
   // The aims would count all of give * weight^2 for a loose target, and only half belongs.
   halved = weights.map(weight => weight.scaled(0.5))
@@ -216,7 +257,7 @@ fn Search.point_at(self, take weights: List<Precise>) -> Point? {
 
 fn Search.survey(self, take point: Point) -> Survey? {
   table = point.inverse.inverse()
-  curvature = try Factor.of(@curvatures(table))
+  curvature = try Curvature.of(@method, @terms, @give, table, @inverse_from(point.weights))
   aims = @aims(point.weights)
   misses = List.filled_by(@terms.size, at => {
     table[@terms[at].first][@terms[at].second].minus(aims[at])
@@ -225,24 +266,6 @@ fn Search.survey(self, take point: Point) -> Survey? {
   step = curvature.solve(misses)
   decrement = (2.0 * dot(step, misses).high).abs().sqrt()
   Survey { search: self, decrement, point, table, curvature, step }
-}
-
-// The upper triangle of the cost's second derivatives.
-simd fn Search.curvatures(self, table: [List<Precise>]) -> List<List<Precise>> {
-  var rows = List<List<Precise>>()
-  for at, term in @terms {
-    (a, b) = (table[term.first][..], table[term.second][..])
-    var row = List.filled(@terms.size, precise.zero)
-    for k, other in @terms[at..] {
-      row[at + k] =
-        a[other.first].times(b[other.second]).plus(a[other.second].times(b[other.first]))
-    }
-
-    if term.is_loose { row[at] = row[at].plus(Precise.of(@give)) }
-    rows.push(row)
-  }
-
-  rows
 }
 
 // Returns none if there's no table at this slack, or so little room that none can be found.

@@ -35,11 +35,21 @@ pub fn safely_agree(targets: Partial) -> Bool { slack_needed(targets) <= safe_sl
 fn slack_needed(targets: Partial) -> F64 {
   var most = 0.0
   for columns in blocks.split(targets) {
-    slack = barrier.slack_needed(matrices.block(targets, columns), safe_slack)
-    most = max(most, slack else F64.infinity())
+    most = max(most, slack_for_block(matrices.block(targets, columns)) else F64.infinity())
   }
 
   most
+}
+
+// One search tries every slack, but it's quicker to try the two that matter if few columns have
+// blanks.
+fn slack_for_block(targets: Partial) -> F64? {
+  if 2 * partial.complete_columns(targets).size < targets.size {
+    return barrier.slack_needed(targets, safe_slack)
+  }
+
+  if not barrier.has_room(targets, eigenvalue_tolerance) { return none }
+  if barrier.has_room(targets, safe_slack) { safe_slack } else { eigenvalue_tolerance }
 }
 
 // Returns the table with the greatest determinant that has these targets, or none if they

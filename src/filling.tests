@@ -140,3 +140,20 @@ test "copies of a column don't push targets that are just within the tolerance o
 
   expect filled(targets)[1][11].is_near(-0.5, 1e-7)
 }
+
+test "setting the complete columns aside doesn't change whether there's room" (
+  size: plain.Width,
+  entries: List<plain.Tenths>,
+  seed: u32,
+) {
+  var rng = random.new(seed)
+  edge = plain.mixed_targets(size, 1 + rng.below(3), edit rng)
+  for table in [plain.targets_from(size, entries), edge] {
+    kept = plain.with_blanks(table, edit rng)
+    targets = partial.table_of(size, (i, j) => if i < size / 2 { table[i][j] } else { kept[i][j] })
+
+    // The search is only ever given a block, which has columns.
+    is_found = size == 0 or barrier.slack_needed(targets, safe_slack) == safe_slack
+    expect barrier.has_room(targets, safe_slack) == is_found
+  }
+}

@@ -31,13 +31,8 @@ fn nearest_for_group(targets: Partial, firm: Partial) -> Partial {
   for columns in blocks.split(targets) {
     block = matrices.block(targets, columns)
     if filling.safely_agree(block) { continue }
-    for change in needed_changes(block, matrices.block(firm, columns)) {
-      target = block[change.first][change.second].map(old_target => {
-        (old_target + change.amount).clamp(-1.0, 1.0)
-      })
-
-      partial.set(edit repaired, columns[change.first], columns[change.second], target)
-    }
+    changes = needed_changes(block, matrices.block(firm, columns))
+    matrices.set_block(edit repaired, columns, changed(block, changes))
   }
 
   repaired
@@ -51,8 +46,12 @@ fn needed_changes(targets: Partial, firm: Partial) -> List<Change> {
 
   // A very slight contradiction can pass for none. Then fewer targets are held.
   for limit in [max_disturbance, 1e-8, repair_noise] {
-    idle = first.changes.filter(change => change.amount.abs() <= limit and is_fading(change))
+    idle = first.changes.filter(change => is_idle(change, limit))
     if idle.is_empty() { break }
+
+    // Leaving those changes out is usually enough, and holding thousands of targets would be slow.
+    rest = first.changes.filter(change => not is_idle(change, limit))
+    if filling.safely_agree(changed(targets, rest)) { return rest }
 
     var held = copy firm
     for change in idle {
@@ -67,6 +66,23 @@ fn needed_changes(targets: Partial, firm: Partial) -> List<Change> {
   }
 
   first.changes
+}
+
+fn changed(targets: Partial, changes: [Change]) -> Partial {
+  var moved = copy targets
+  for change in changes {
+    target = targets[change.first][change.second].map(old_target => {
+      (old_target + change.amount).clamp(-1.0, 1.0)
+    })
+
+    partial.set(edit moved, change.first, change.second, target)
+  }
+
+  moved
+}
+
+fn is_idle(change: Change, limit: F64) -> Bool {
+  change.amount.abs() <= limit and is_fading(change)
 }
 
 // A change that's needed levels off as the slack and the give shrink. Any other shrinks with them,

@@ -42,7 +42,25 @@ test "a repair matches a plain search, and leaves alone whatever that does" (
   others = plain.targets_from(size, List.filled_by(21, _ => rng.between(-10, 10)))
   (targets, firm) = partly_firm(plain.mixed_targets(size, 12, edit rng), others, edit rng)
   found = filled_repair(targets, firm)
-  expected = plain.repaired(targets, firm) else return
+  if plain.repaired(targets, firm) is some(expected) { expect_matches(targets, found, expected) }
+}
+
+// This many terms are solved by the shortcut for loose ones.
+test "a repair of nearly every pair matches a plain search too" {
+  set_time_limit(120s)
+  var rng = random.new(each(0..3))
+  drawn = List.filled_by(22, _ => List.filled_by(22, _ => 1.2 * rng.float() - 0.6))
+  var targets = partial.table_of(22, (i, j) => drawn[i][j]), firm = table_with(22, [])
+  for i in 0..5 {
+    partial.set(edit firm, i, i + 5, drawn[i][i + 5])
+    partial.set(edit targets, i, i + 10, none)
+  }
+
+  expected = plain.repaired(targets, firm) else panic("the plain search didn't settle")
+  expect_matches(targets, filled_repair(targets, firm), expected)
+}
+
+fn expect_matches(targets: Partial, found: Matrix, expected: Matrix) {
   for i, row in targets {
     for j, entry in row {
       target = entry else continue

@@ -28,6 +28,10 @@ pub fn table_of(size: Size, entry: fn(Int, Int) -> F64?) -> Partial {
 
 pub fn has_blank(targets: Partial) -> Bool { targets.any(row => row.any(target => target is none)) }
 
+pub fn complete_columns(targets: Partial) -> List<Int> {
+  List.filled_by(targets.size, i => i).filter(i => targets[i].all(target => target is not none))
+}
+
 pub fn set(edit targets: Partial, first: Int, second: Int, target: F64?) {
   (targets[first][second], targets[second][first]) = (target, target)
 }

@@ -4,6 +4,7 @@
 pub data Precise { high: F64, low: F64 = 0.0 }
 
 pub const zero = Precise { high: 0.0 }
+pub const one = Precise { high: 1.0 }
 
 pub inline fn Precise.of(value: F64) -> Precise { Precise { high: value } }
 
@@ -24,7 +25,7 @@ inline fn Precise.gather(self, other: Precise) -> Precise {
   Precise { high: sum.high, low: @low + (sum.low + other.low) }
 }
 
-inline fn Precise.negated(self) -> Precise { Precise { high: -@high, low: -@low } }
+pub inline fn Precise.negated(self) -> Precise { Precise { high: -@high, low: -@low } }
 
 pub inline fn Precise.minus(self, other: Precise) -> Precise { @plus(other.negated()) }
 
@@ -36,9 +37,15 @@ pub inline fn Precise.times(self, other: Precise) -> Precise {
 
 pub inline fn Precise.scaled(self, factor: F64) -> Precise { @times(Precise.of(factor)) }
 
-inline fn Precise.over(self, divisor: Precise) -> Precise {
+pub inline fn Precise.over(self, divisor: Precise) -> Precise {
   rough = @high / divisor.high
   exact_sum(rough, @minus(divisor.scaled(rough)).high / divisor.high)
+}
+
+pub inline fn Precise.sqrt(self) -> Precise {
+  rough = Precise.of(@high.sqrt())
+  if rough.high == 0.0 { return zero }
+  exact_sum(rough.high, @minus(rough.times(rough)).high / (2.0 * rough.high))
 }
 
 pub simd fn dot(xs: [Precise], ys: [Precise]) -> Precise {
@@ -51,16 +58,25 @@ pub simd fn dot(xs: [Precise], ys: [Precise]) -> Precise {
 
 // Nearly all the time goes to subtracting one row from another. With the two parts in lists of
 // their own, the processor does several entries at once.
-type Row { highs: List<F64>, lows: List<F64> }
+pub type Row { highs: List<F64>, lows: List<F64> }
 
-fn Row.of(values: [Precise]) -> Row {
+pub fn Row.of(values: [Precise]) -> Row {
   Row { highs: values.map(value => value.high), lows: values.map(value => value.low) }
 }
 
-inline fn Row.at(self, at: Int) -> Precise { exact_sum(@highs[at], @lows[at]) }
+pub inline fn Row.at(self, at: Int) -> Precise { exact_sum(@highs[at], @lows[at]) }
+
+pub fn Row.entries(self) -> List<Precise> { List.filled_by(@highs.size, at => @at(at)) }
+
+// The sum of a square matrix's rows, each multiplied by one of this row's entries.
+pub simd fn Row.mix(self, rows: [Row]) -> Row {
+  var sum = Row { highs: List.filled(rows.size, 0.0), lows: List.filled(rows.size, 0.0) }
+  for k, row in rows { sum.subtract(@at(k).negated(), row, 0) }
+  sum
+}
 
 // Subtracts `factor * other` from the entries from `start` on.
-inline fn Row.subtract(edit self, factor: Precise, other: Row, start: Int) {
+pub inline fn Row.subtract(edit self, factor: Precise, other: Row, start: Int) {
   subtract(
     edit @highs[start..],
     edit @lows[start..],
@@ -86,20 +102,53 @@ simd fn subtract(
   }
 }
 
+// Turns two rows through an angle, in the plane that they span.
+pub simd fn rotate(edit xs: Row, edit ys: Row, cos: Precise, sin: Precise) {
+  size = xs.highs.size
+  rotate_parts(
+    edit xs.highs[..size],
+    edit xs.lows[..size],
+    edit ys.highs[..size],
+    edit ys.lows[..size],
+    cos,
+    sin,
+  )
+}
+
+simd fn rotate_parts(
+  edit x_highs: [F64],
+  edit x_lows: [F64],
+  edit y_highs: [F64],
+  edit y_lows: [F64],
+  cos: Precise,
+  sin: Precise,
+) {
+  require x_lows.size == x_highs.size, y_highs.size == x_highs.size, y_lows.size == x_highs.size
+
+  for at in 0..x_highs.size {
+    x = Precise { high: x_highs[at], low: x_lows[at] }
+    y = Precise { high: y_highs[at], low: y_lows[at] }
+    (new_x, new_y) = (cos.times(x).plus(sin.times(y)), cos.times(y).minus(sin.times(x)))
+    (x_highs[at], x_lows[at], y_highs[at], y_lows[at]) =
+      (new_x.high, new_x.low, new_y.high, new_y.low)
+  }
+}
+
 // A symmetric matrix, after Gaussian elimination. Each row is divided by its pivot, and only the
 // entries to the right of the diagonal mean anything.
 pub type Factor { rows: List<Row>, pivots: List<Precise> }
 
-// Returns none unless every eigenvalue is above zero. It ignores the entries below the diagonal.
-pub simd fn Factor.of(matrix: [List<Precise>]) -> Factor? {
+// Returns none unless every pivot is above zero, as it is when every eigenvalue is. Any from row
+// `negative_from` on have to be below zero instead. It ignores the entries below the diagonal.
+pub simd fn Factor.of(matrix: [List<Precise>], negative_from: Int = Int.max_value()) -> Factor? {
   var rows = List<Row>(), pivots = List<Precise>()
   for i, entries in matrix {
     var row = Row.of(entries)
     for j, earlier in rows { row.subtract(earlier.at(i).times(pivots[j]), earlier, i) }
 
     pivot = row.at(i)
-    if not (pivot.high > 0.0) { return none }
-    scale = Precise.of(1.0).over(pivot)
+    if not (if i < negative_from { pivot.high > 0.0 } else { pivot.high < 0.0 }) { return none }
+    scale = one.over(pivot)
     for j in i + 1..entries.size {
       scaled = row.at(j).times(scale)
       (row.highs[j], row.lows[j]) = (scaled.high, scaled.low)

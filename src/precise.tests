@@ -43,7 +43,7 @@ test "a matrix that's too nearly singular for floats is solved and inverted" {
 }
 
 test "only a matrix whose eigenvalues are all above zero has a factor" {
-  (one, hair) = (whole(1), Precise.of(1e-25))
+  hair = Precise.of(1e-25)
   expect Factor.of([[one, one], [one, one.plus(hair)]]) is not none
   corner = each(one, one.minus(hair), Precise.of(F64.nan()))
   expect Factor.of([[one, one], [one, corner]]) is none
