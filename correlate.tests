@@ -820,3 +820,34 @@ test "a repair that's as slight as noise keeps the linked targets that have no p
   expect settled.repairs.size == 14 * 13 / 2
   expect_untouched(settled, [14, 15], given)
 }
+
+// Months that each follow the last, written to four places, but for one pair.
+fn months(size: Size, strength: F64, odd_pair: (Int, Int), odd_target: F64) -> List<List<F64>> {
+  plain.table_of(size, (i, j) => if (i, j) == odd_pair {
+    odd_target
+  } else {
+    strength.powi(j - i).round_to(4)
+  })
+}
+
+fn fan(degrees: [F64], places: Places) -> List<List<F64>> {
+  plain.table_of(
+    degrees.size,
+    (i, j) => (degrees[i] - degrees[j]).to_radians().cos().round_to(places),
+  )
+}
+
+fn expect_rounded_within(given: [List<F64>], places: Int, limit: F64) {
+  (unrounded, rounded) = (repair(given).targets, repair(given, places).targets)
+  expect plain.lowest_eigenvalue(rounded) > -1.001e-8
+  expect plain.largest_gap(rounded, unrounded) <= limit
+}
+
+test "strong targets that follow one another are rounded near their repair" {
+  expect_rounded_within(months(60, 0.99, (2, 3), 0.22), 2, 0.045)
+}
+
+test "strong targets that are barely repaired are rounded near their repair" {
+  expect_rounded_within(fan([0.0, 9.0, 13.0, 19.0, 27.0, 28.0], 6), 1, 0.2)
+  expect_rounded_within(fan([0.0, 5.0, 6.0, 8.0, 12.0, 15.0, 22.0, 24.0, 28.0, 29.0], 4), 2, 0.03)
+}

@@ -91,6 +91,15 @@ pub fn distance(a: [List<F64>], b: [List<F64>]) -> F64 {
   sum.sqrt()
 }
 
+pub fn largest_gap(a: [List<F64>], b: [List<F64>]) -> F64 {
+  var largest = 0.0
+  for i, row in a {
+    for j, entry in row { largest = max(largest, (entry - b[i][j]).abs()) }
+  }
+
+  largest
+}
+
 pub fn lowest_eigenvalue(symmetric: [List<F64>]) -> F64 {
   eigenvalues_and_vectors(symmetric).0.min() else F64.infinity()
 }
