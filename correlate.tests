@@ -830,7 +830,7 @@ fn months(size: Size, strength: F64, odd_pair: (Int, Int), odd_target: F64) -> L
   })
 }
 
-fn fan(degrees: [F64], places: Places) -> List<List<F64>> {
+fn fan(degrees: [F64], places: Int) -> List<List<F64>> {
   plain.table_of(
     degrees.size,
     (i, j) => (degrees[i] - degrees[j]).to_radians().cos().round_to(places),
@@ -850,4 +850,27 @@ test "strong targets that follow one another are rounded near their repair" {
 test "strong targets that are barely repaired are rounded near their repair" {
   expect_rounded_within(fan([0.0, 9.0, 13.0, 19.0, 27.0, 28.0], 6), 1, 0.2)
   expect_rounded_within(fan([0.0, 5.0, 6.0, 8.0, 12.0, 15.0, 22.0, 24.0, 28.0, 29.0], 4), 2, 0.03)
+}
+
+type FewColumns = Int where 3 <= it <= 10
+
+test "no target is over a unit further from its repair than the furthest is by hand" (
+  size: FewColumns,
+  entries: List<plain.Tenths>,
+  places: Places,
+  seed: u32,
+) {
+  set_time_limit(120s)
+  var rng = random.new(seed)
+  strength = 1.0 - 0.05 * rng.float()
+  for given in [
+    plain.targets_from(size, entries),
+    plain.awkward_targets(size, seed),
+    months(size, strength, (0, 2), 2.0 * strength * strength - 1.0 - 0.01 * rng.float()),
+    fan(List.filled_by(size, _ => 30.0 * rng.float()), rng.between(6, 7)),
+  ] {
+    unrounded = repair(given).targets
+    by_hand = plain.largest_gap(plain.rounded_by_hand(unrounded, places), unrounded)
+    expect_rounded_within(given, places, by_hand + 0.1.powi(places))
+  }
 }

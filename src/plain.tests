@@ -210,3 +210,22 @@ pub fn side_by_side(
 
   (whole, List.filled_by(sides.size, i => i).filter(i => sides[i] == 1))
 }
+
+// Weakens the targets by one factor, just until their nearest roundings agree. Each turn goes just
+// past the next factor at which one of those changes.
+pub fn rounded_by_hand(repaired: [List<F64>], places: Int) -> List<List<F64>> {
+  scale = 10.0.powi(places)
+  var factor = 1.0
+  loop {
+    rounded = table_of(repaired.size, (i, j) => (factor * repaired[i][j] * scale).round() / scale)
+    if lowest_eigenvalue(rounded) >= -1e-8 { return rounded }
+
+    factor = 0.0
+    for j, row in rounded {
+      for i in 0..j {
+        if row[i] == 0.0 { continue }
+        factor = max(factor, (row[i].abs() - 0.5 / scale) / repaired[i][j].abs() - 1e-14)
+      }
+    }
+  }
+}
