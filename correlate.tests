@@ -874,3 +874,16 @@ test "no target is over a unit further from its repair than the furthest is by h
     expect_rounded_within(given, places, by_hand + 0.1.powi(places))
   }
 }
+
+// Returns the repair with places, whose targets with no part have to be as given, and unlisted.
+fn keeping_bystanders(given: [List<F64>], places: Int) -> Settled {
+  (unrounded, settled) = (repair(given).targets, repair(given, places))
+  expect plain.lowest_eigenvalue(settled.targets) > -1.001e-8
+  expect settled.repairs.filter(r => unrounded[r.first][r.second] == r.requested) == []
+  settled
+}
+
+test "months that have no part in the contradiction aren't rounded" {
+  expect keeping_bystanders(months(12, 0.95, (1, 3), 0.85), 1).targets[10][11] == 0.95
+  expect keeping_bystanders(months(12, 0.95, (8, 11), 0.94), 1).targets[0][1] == 0.95
+}
