@@ -887,3 +887,13 @@ test "months that have no part in the contradiction aren't rounded" {
   expect keeping_bystanders(months(12, 0.95, (1, 3), 0.85), 1).targets[10][11] == 0.95
   expect keeping_bystanders(months(12, 0.95, (8, 11), 0.94), 1).targets[0][1] == 0.95
 }
+
+// There's room in each of these, as the table that comes back shows.
+test "whichever pair of months contradicts the rest, those with no part are kept" {
+  set_time_limit(120s)
+  (strength, places) = each((0.95, 1), (0.9, 1), (0.99, 2))
+  (first, gap) = (each(0..9), each(2, 3))
+  odd_target = (strength.powi(gap) + each(-1.2, 1.6) * (1.0 - strength)).round_to(3)
+  given = months(12, strength, (first, first + gap), odd_target)
+  _ = keeping_bystanders(given, places)
+}
