@@ -1,8 +1,7 @@
 # Notes
 
 ## Open questions
-1. With places, what should happen if targets with no part in the contradiction leave no room to round the others, as when they tie a repaired target to 0.76068985...? I can't then have both those targets as I gave them and a repair. Today the repair wins, since it must hold: some of those targets are changed too, to that many places, and listed.
-2. With places, does a target that the unrounded repair only nudges have a part in the contradiction? Today it does. So if 0.12345 would become 0.123449, then with 1 place it becomes 0.1, and is listed.
+None.
 
 ## Rules that must always hold
 1. Every column comes back with exactly the values it had: none is lost, repeated or changed.
@@ -18,7 +17,7 @@
 11. The targets that come back from beliefs always agree, and every belief that was changed is listed. A filled blank isn't a repair.
 12. The rows from beliefs are those that the returned table gives with the same random numbers. Neither the order of the beliefs nor that of a belief's two columns matters, and filling never looks at the columns' values.
 13. The targets that are returned and listed are the ones that were used, digit for digit. With places too, they agree, and the rows are those that the returned table gives with the same random numbers.
-14. Any table that I can have repaired without places, I can have repaired with 1 to 6.
+14. Any table that I can have repaired without places, I can have repaired with 1 to 6. No target then ends further from its unrounded repair than the furthest would by hand, plus 1 in the last place. By hand, I'd weaken every target of the repaired table by one factor, just until their nearest roundings agree.
 15. If I give no places, nothing is rounded, and no time is spent on rounding.
 16. A group of columns that agrees, and has 0 with every other column, comes back exactly as I gave it, with or without places.
 
@@ -36,8 +35,11 @@
 - A table's repair weighs all targets equally, so it may change a 0, a 1 or a -1, or a target between two fine columns that a coarse one's targets contradict. It lists each pair once, with the lower column first.
 - The search for a table's repair stops after 10,000 steps. Its targets would then agree, but might not be the nearest. No table is known to need that many.
 - With places, each target that a table's repair changes has at most that many, is the very number that I'd get by typing its digits, and is never -0. One that ends up as I gave it isn't listed.
-- Those targets are as close to the unrounded repair as can reasonably be found, by least squares, among tables that agree. So one may not be rounded to its nearest, and equal targets may be rounded differently.
-- With places, targets with no part in the contradiction come back as I gave them, however many places they have, and so does a table that needs no repair.
+- Those targets are as close to the unrounded repair as can reasonably be found, by least squares, among tables that agree and are within rule 14's bound. So one may not be rounded to its nearest, and equal targets may be rounded differently.
+- With places, targets with no part in the contradiction come back as I gave them, however many places they have, and so does a table that needs no repair. But closeness comes first: they may be changed, and listed, if no rounding is found around them within rule 14's bound. The search needn't find such room every time.
+- A target that the unrounded repair only nudges has a part. So if 0.12345 would become 0.123449, then with 1 place it becomes 0.1, and is listed.
+- Each separate group of columns is held to the bound that it would have alone, which is never looser than the whole table's.
+- A large table that loses much to a single place gets no warning.
 - Any number of places but 1 to 6 is refused, even if nothing needs repairing or I didn't ask for a repair. Giving places doesn't itself ask for one.
 - No columns, empty columns and constant columns are accepted.
 - A constant column's targets are checked and repaired with the rest, but have no other effect on the rows.

@@ -856,7 +856,6 @@ type FewColumns = Int where 3 <= it <= 10
 
 test "no target is over a unit further from its repair than the furthest is by hand" (
   size: FewColumns,
-  entries: List<plain.Tenths>,
   places: Places,
   seed: u32,
 ) {
@@ -864,7 +863,7 @@ test "no target is over a unit further from its repair than the furthest is by h
   var rng = random.new(seed)
   strength = 1.0 - 0.05 * rng.float()
   for given in [
-    plain.targets_from(size, entries),
+    plain.targets_from(size, List.filled_by(size * size, _ => rng.between(-10, 10))),
     plain.awkward_targets(size, seed),
     months(size, strength, (0, 2), 2.0 * strength * strength - 1.0 - 0.01 * rng.float()),
     fan(List.filled_by(size, _ => 30.0 * rng.float()), rng.between(6, 7)),

@@ -53,6 +53,26 @@ pub simd fn add_scaled(edit sums: [F64], factor: F64, xs: [F64]) {
   for i in 0..sums.size { sums[i] += factor * xs[i] }
 }
 
+pub fn with_slack(matrix: Matrix, slack: F64) -> Matrix {
+  var raised = copy matrix
+  for i, edit row in raised { row[i] += slack }
+  raised
+}
+
+// Takes in one row and column at a time. Returns none unless every eigenvalue is above zero.
+pub simd fn inverse(matrix: Matrix) -> Matrix? {
+  var found = List.filled(matrix.size, List.filled(matrix.size, 0.0))
+  for i, row in matrix {
+    var normal = List.filled_by(i, j => -dot(found[j][..i], row[..i]))
+    unexplained = row[i] + dot(normal, row[..i])
+    if not (unexplained > 0.0) { return none }
+    normal.push(1.0)
+    for j, entry in normal { add_scaled(edit found[j][..=i], entry / unexplained, normal) }
+  }
+
+  found
+}
+
 // Returns the matrix that has the same eigenvectors, with `f` applied to each eigenvalue.
 pub fn map_eigenvalues(matrix: Matrix, f: fn(F64) -> F64) -> Matrix {
   var form = Tridiagonal.of(matrix)

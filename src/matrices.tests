@@ -42,3 +42,15 @@ test "eigenvalues that can't settle end in a panic" {
     ..,
   }
 }
+
+test "a matrix has an inverse exactly when its eigenvalues are all above zero" (
+  size: plain.Width,
+  entries: List<plain.Tenths>,
+) {
+  matrix = with_slack(plain.targets_from(size, entries), 0.0123)
+  expect (inverse(matrix) is not none) == (plain.lowest_eigenvalue(matrix) > 0.0)
+  if inverse(matrix) is some(found) {
+    wanted = plain.inverse(matrix)
+    expect plain.distance(found, wanted) <= 1e-12 * (1.0 + plain.distance(wanted, matrix)).powi(2)
+  }
+}

@@ -2,8 +2,11 @@
 //
 // A repair is at the very edge of what's possible, so rounding each target to its nearest often
 // brings the contradiction back.
-import ./matrices { Matrix, is_square, is_table }
-import ./targets { contradicting_groups, is_consistent }
+part weakening
+
+import ./annealing { Cell }
+import ./matrices { Matrix, dot, is_square, is_table, with_slack }
+import ./targets { contradicting_groups, eigenvalue_tolerance, is_consistent }
 
 pub type Places = Int where 1 <= it <= 6
 
@@ -13,19 +16,18 @@ const noise = 1e-10
 // Two columns are twins if their repaired target is this close to 1 or -1.
 const twin_gap = 1e-9
 
-// The first push lifts the lowest eigenvalues to this much of the last place, and each lifts them
-// higher than the one before.
-const first_lift = 0.05
-const lift_growth = 1.05
-const max_pushes = 300
-
 // How many units either way the exhaustive search moves a target from its nearest.
 const reach = 3
 
-// A try takes longer in a larger table. So each search gets this many, divided by the square or the
-// cube of the table's size, which holds it to a fraction of a second.
+// A try or a sweep takes longer in a larger table. So each search gets this many, divided by the
+// square or the cube of the table's size.
 const exhaustive_work = 1_000_000
-const polishing_work = 2_000_000_000
+const annealing_work = 1_000_000_000
+
+// The sweeps in each half of an annealing. A small table is annealed several times.
+const least_sweeps = 15
+const most_sweeps = 100
+const most_annealings = 8
 
 // Each target above the diagonal in units of the last place, or none where it's left as given.
 type Digits = List<List<Int?>>
@@ -34,6 +36,11 @@ type Rounding { given: Matrix, unrounded: Matrix, places: Places }
 
 // How many units of the last place make 1.
 fn Rounding.scale(self) -> Int { 10.pow(@places) }
+
+fn Rounding.among(self, columns: [Int]) -> Rounding {
+  (given, unrounded) = (matrices.block(@given, columns), matrices.block(@unrounded, columns))
+  Rounding { given, unrounded, places: @places }
+}
 
 // `unrounded` is the repair of the targets that were `given`.
 pub fn to_places(given: Matrix, unrounded: Matrix, places: Places) -> Matrix {
@@ -49,25 +56,59 @@ pub fn to_places(given: Matrix, unrounded: Matrix, places: Places) -> Matrix {
 fn Rounding.search_each_group(self) -> Digits {
   var digits: Digits = List.filled(@given.size, List.filled(@given.size, none))
   for columns in contradicting_groups(@given) {
-    (given, unrounded) = (matrices.block(@given, columns), matrices.block(@unrounded, columns))
-    matrices.set_block(
-      edit digits,
-      columns,
-      Rounding { given, unrounded, places: @places }.search(),
-    )
+    matrices.set_block(edit digits, columns, @among(columns).search())
   }
 
   digits
 }
 
-// Targets with no part in the contradiction only move if they leave no room to round the others.
-// The last resort is a table of zeros, which always agrees.
+// No target may be over a unit further from its repair than the furthest is by hand. Those with no
+// part in the contradiction only move if no rounding is found around them within that limit.
 fn Rounding.search(self) -> Digits {
-  if @closest() is some(digits) { return digits }
+  by_hand = @by_hand()
 
-  size = @given.size
-  @polished(@pushed(false) else @pushed(true) else List.filled(size, List.filled(size, some(0))))
+  // A hair is left for the rounding of the distances themselves.
+  limit = @furthest(by_hand) + 0.999999
+  if @closest(limit) is some(digits) { return digits }
+
+  cells = @cells(limit, true)
+  polished = annealing.polished(cells, @in_units(by_hand), eigenvalue_tolerance)
+  best = @best_of([by_hand, @digits_of(polished)][..] + @with_twins_alike(limit), limit)
+  if @keeps_bystanders(best) { return best }
+
+  @best_of([best][..] + @annealed(cells, eigenvalue_tolerance), limit)
 }
+
+// The searches only propose. This is what holds their tables to the rules.
+fn Rounding.best_of(self, proposed: [Digits], limit: F64) -> Digits {
+  proposed
+      .filter(digits => @furthest(digits) <= limit and is_consistent(@table_of(digits)))
+      .min_by(digits => (not @keeps_bystanders(digits), @gaps(digits).sum(gap => gap * gap)))
+    else panic("even the rounding by hand was ruled out")
+}
+
+// Whether every target with no part in the contradiction is as it was given.
+fn Rounding.keeps_bystanders(self, digits: Digits) -> Bool {
+  for i, row in @table_of(digits) {
+    for j in 0..i {
+      if not @has_part(i, j) and row[j] != @given[i][j] { return false }
+    }
+  }
+
+  true
+}
+
+// How far each target is from its repair, in units.
+fn Rounding.gaps(self, digits: Digits) -> List<F64> {
+  var gaps = List<F64>()
+  for i, row in @table_of(digits) {
+    for j in 0..i { gaps.push((row[j] - @unrounded[i][j]).abs() * F64(@scale())) }
+  }
+
+  gaps
+}
+
+fn Rounding.furthest(self, digits: Digits) -> F64 { @gaps(digits).max() else 0.0 }
 
 // Another way to round one target, and what it adds to the sum of squared distances.
 data Move { first: Int, second: Int, units: Int, cost: F64 }
@@ -79,9 +120,10 @@ fn is_cheaper(a: Choice, b: Choice) -> Bool { a.cost < b.cost }
 
 // Tries the roundings in order of their distance, so the first that agrees is the closest. Beyond
 // half a dozen columns, there are often too many to try.
-fn Rounding.closest(self) -> Digits? {
-  nearest = @nearest(@unrounded)
-  moves = @moves_from(nearest)
+fn Rounding.closest(self, limit: F64) -> Digits? {
+  nearest = @nearest()
+  moves =
+    @moves_from(nearest).filter(move => @distance(move.first, move.second, move.units) <= limit)
   var choices = Heap.of([Choice { moves: [], cost: 0.0 }], is_cheaper)
   for _ in 0..=exhaustive_work / @given.size.pow(2) {
     choice = try choices.pop(is_cheaper)
@@ -122,79 +164,75 @@ fn Rounding.distance(self, i: Int, j: Int, units: Int) -> F64 {
   (F64(units) - @unrounded[i][j] * F64(@scale())).abs()
 }
 
-// Brings one target at a time a unit closer wherever they still agree, until none can be.
-fn Rounding.polished(self, take digits: Digits) -> Digits {
-  nearest = @nearest(@unrounded)
-  var best = digits, untried = List<(Int, Int)>(), has_moved = true
-  for _ in 0..polishing_work / @given.size.pow(3) {
-    if untried.is_empty() and has_moved { (untried, has_moved) = (@strays(best, nearest), false) }
-    (i, j) = untried.pop() else break
-    units = best[i][j] else panic("a target that's as given can't stray")
-
-    // A target with no part in the contradiction goes straight back to what was given.
-    best[i][j] = nearest[i][j].map(goal => units + (goal - units).sign())
-    if is_consistent(@table_of(best)) { has_moved = true } else { best[i][j] = units }
+// Anneals around the targets that have no part in the contradiction.
+//
+// Twins can only keep their 1 or -1 if their targets with each other column are rounded alike. So
+// the search sees just the first of them, and the others copy it.
+fn Rounding.with_twins_alike(self, limit: F64) -> List<Digits> {
+  var firsts = List<Int>(), copies = List<(Int, Int)>()
+  for j in 0..@given.size {
+    at = firsts.find_where(i => @unrounded[i][j].abs() >= 1.0 - twin_gap) else firsts.size
+    if at == firsts.size { firsts.push(j) }
+    copies.push((at, if @unrounded[firsts[at]][j] < 0.0 { -1 } else { 1 }))
   }
 
-  best
-}
-
-// The pairs that aren't at their nearest, with the furthest last.
-fn Rounding.strays(self, digits: Digits, nearest: Digits) -> List<(Int, Int)> {
-  var strays = List<(F64, Int, Int)>()
-  for i, row in digits {
-    for j in i + 1..row.size {
-      if row[j] is some(units) and row[j] != nearest[i][j] {
-        strays.push((@distance(i, j, units), i, j))
-      }
-    }
-  }
-
-  strays.sorted().map(((_, i, j)) => (i, j))
-}
-
-// Rounds each target's aim, and moves the aims so as to lift the lowest eigenvalues of the result,
-// until it agrees. So the first targets to move are those that help most, and were nearest to being
-// rounded the other way.
-fn Rounding.pushed(self, may_move_any: Bool) -> Digits? {
-  var aims = copy @unrounded, lift = first_lift / F64(@scale())
-  for _ in 0..max_pushes {
-    digits = @nearest(@with_twins_alike(aims))
-    rounded = @table_of(digits)
-    if is_consistent(rounded) { return digits }
-
-    // The push raises the diagonal too, so it's scaled back to ones.
-    push = matrices.map_eigenvalues(rounded, value => max(lift - value, 0.0))
-    aims = matrices.unit_symmetric(aims.size, (i, j) => {
-      if not (may_move_any or @has_part(i, j)) { return aims[i][j] }
-      scaled = (aims[i][j] + push[i][j]) / ((1.0 + push[i][i]) * (1.0 + push[j][j])).sqrt()
-      scaled.clamp(-1.0, 1.0)
-    })
-
-    lift *= lift_growth
-  }
-
-  none
-}
-
-// Twins' targets with any other column have to be rounded alike, so each takes its first twin's
-// aims.
-fn Rounding.with_twins_alike(self, aims: Matrix) -> Matrix {
-  columns = List.filled_by(aims.size, i => i)
-  firsts =
-    columns.map(j => columns[..j].find_where(i => @unrounded[i][j].abs() >= 1.0 - twin_gap) else j)
-  matrices.unit_symmetric(aims.size, (i, j) => {
-    if not @has_part(i, j) { return aims[i][j] }
-    aims[firsts[i]][firsts[j]] * 1.0.copysign(@unrounded[firsts[i]][i] * @unrounded[firsts[j]][j])
+  // Copies magnify an eigenvalue that's just below zero, by no more than their number.
+  tolerance = eigenvalue_tolerance / F64(1 + copies.size - firsts.size)
+  merged = @among(firsts)
+  merged.annealed(merged.cells(limit, false), tolerance).map(digits => {
+    table = merged.table_of(digits)
+    List.filled_by(copies.size, i => List.filled_by(copies.size, j => {
+      ((a, first_sign), (b, second_sign)) = (copies[i], copies[j])
+      if @has_part(i, j) { first_sign * second_sign * @nearest_units(table[a][b]) } else { none }
+    }))
   })
 }
 
-// A target with no part in the contradiction stays as given until its aim is half a unit away.
-fn Rounding.nearest(self, aims: Matrix) -> Digits {
-  List.filled_by(aims.size, i => List.filled_by(aims.size, j => {
-    if not @has_part(i, j) and aims[i][j].is_near(@given[i][j], 0.5 / F64(@scale())) { return none }
-    (aims[i][j] * F64(@scale())).round().to_int() else panic("a target's aim isn't a number")
+// Returns what each of a few annealings found.
+fn Rounding.annealed(self, cells: [List<Cell>], tolerance: F64) -> List<Digits> {
+  work = annealing_work / @given.size.pow(3)
+  sweeps = work.clamp(least_sweeps, most_sweeps)
+  start = @in_units(@nearest())
+  List
+    .filled_by((work / (10 * sweeps)).clamp(1, most_annealings), seed => seed)
+    .filter_map(seed => annealing.closest(cells, start, tolerance, sweeps, seed))
+    .map(units => @digits_of(units))
+}
+
+// Each target's range. One with no part in the contradiction has none, unless `may_move_any`.
+fn Rounding.cells(self, limit: F64, may_move_any: Bool) -> List<List<Cell>> {
+  scale = F64(@scale())
+  List.filled_by(@given.size, i => List.filled_by(@given.size, j => {
+    is_bystander = not @has_part(i, j)
+    goal = scale * if is_bystander { @given[i][j] } else { @unrounded[i][j] }
+    room = if i == j or (is_bystander and not may_move_any) { 0.0 } else { limit }
+    (low, high) = (max(goal - room, -scale), min(goal + room, scale))
+    Cell { goal, low, high, may_be_goal: is_bystander }
   }))
+}
+
+fn Rounding.in_units(self, digits: Digits) -> Matrix {
+  List.filled_by(@given.size, i => List.filled_by(@given.size, j => {
+    digits[min(i, j)][max(i, j)].map(units => F64(units)) else (F64(@scale()) * @given[i][j])
+  }))
+}
+
+fn Rounding.digits_of(self, units: Matrix) -> Digits {
+  List.filled_by(@given.size, i => List.filled_by(@given.size, j => {
+    if not @has_part(i, j) and units[i][j] == F64(@scale()) * @given[i][j] { return none }
+    units[i][j].to_int() else panic("a rounded target isn't a number")
+  }))
+}
+
+// Targets with no part in the contradiction are left as given.
+fn Rounding.nearest(self) -> Digits {
+  List.filled_by(@given.size, i => List.filled_by(@given.size, j => {
+    if @has_part(i, j) { @nearest_units(@unrounded[i][j]) } else { none }
+  }))
+}
+
+fn Rounding.nearest_units(self, target: F64) -> Int {
+  (target * F64(@scale())).round().to_int() else panic("a target isn't a number")
 }
 
 fn Rounding.has_part(self, i: Int, j: Int) -> Bool {

@@ -6,21 +6,17 @@ fn shortened(given: Matrix, places: Places) -> Matrix {
   to_places(given, nearest_consistent(given), places)
 }
 
-fn expect_close(given: Matrix, places: Places, units: F64, slack: F64 = 0.0) {
+fn expect_close(given: Matrix, places: Places, units: F64) {
   unrounded = nearest_consistent(given)
   rounded = to_places(given, unrounded, places)
   expect plain.lowest_eigenvalue(rounded) > -1.001e-8
   for i, row in rounded {
     for j, target in row {
       expect target == given[i][j] or plain.has_places(target, places)
-      expect target.is_near(unrounded[i][j], units / 10.0.powi(places) + slack)
+      expect target.is_near(unrounded[i][j], units / 10.0.powi(places))
     }
   }
 }
-
-// Twins are rounded alike. Their unrounded targets with another column can differ by up to 4.5e-5,
-// and that column may have a twin too.
-const twin_slack = 1e-4
 
 test "any repair can be rounded, and stays close" (
   size: plain.Width,
@@ -30,7 +26,7 @@ test "any repair can be rounded, and stays close" (
 ) {
   (simple, awkward) = (plain.targets_from(size, entries), plain.awkward_targets(size, seed))
   if not is_consistent(simple) { expect_close(simple, places, 3.0) }
-  if not is_consistent(awkward) { expect_close(awkward, places, 3.0, twin_slack) }
+  if not is_consistent(awkward) { expect_close(awkward, places, 3.0) }
 }
 
 // Their repairs have many eigenvalues of zero, and rounding makes about half of those negative.
@@ -59,31 +55,55 @@ test "targets with no part are changed if they leave no room to round the others
   given = chain_with([tied, 1.0, tied])
   expect nearest_consistent(given)[3] == given[3]
 
-  places = each(1, 2, 3)
+  // With six places there's room, but only with 0-2 further off than the way by hand allows.
+  places = each(1, 2, 3, 6)
   expect shortened(given, places)[3] != given[3]
   expect_close(given, places, 2.0)
-
-  // With six places, 0-1 comes near enough for the tolerance, if 0-2 moves further to make room.
-  expect shortened(given, 6)[3] == given[3]
-  expect_close(given, 6, 3.0)
 }
 
 // A twin's targets differ from the first's only in their fifth place, so the repair keeps the 1
-// or -1 between them. Rounding those apart made the search give up on every other target.
+// or -1 between them. With six places, rounding them alike would take them too far from their
+// repairs, so there the twins are made to match exactly.
 test "columns that move as one keep their target, and are rounded alike" {
   (sign, places) = (each(1.0, -1.0), each(2, 4, 6))
+  gap = if places == 6 { 0.0 } else { 1e-5 }
   var rng = random.new(1)
   drawn = List.filled_by(20, _ => List.filled_by(20, _ => 1.8 * rng.float() - 0.9))
   given = plain.table_of(20, (i, j) => {
-    sign.powi(i + j) * if i / 2 == j / 2 { 1.0 } else { drawn[i / 2][j / 2] + 1e-5 * drawn[i][j] }
+    sign.powi(i + j) * if i / 2 == j / 2 { 1.0 } else { drawn[i / 2][j / 2] + gap * drawn[i][j] }
   })
 
   rounded = shortened(given, places)
   for i in 0..20 by 2 { expect rounded[i][i + 1] == sign }
-  expect_close(given, places, 3.0, twin_slack)
+  expect_close(given, places, 3.0)
 }
 
-// The least distance of any table that agrees and has each changed target within two units.
+test "twins are parted if rounding them alike would take their other targets too far" {
+  var rng = random.new(1)
+  drawn = List.filled_by(20, _ => List.filled_by(20, _ => 1.8 * rng.float() - 0.9))
+  given = plain.table_of(20, (i, j) => {
+    if i / 2 == j / 2 { 1.0 } else { drawn[i / 2][j / 2] + 1e-5 * drawn[i][j] }
+  })
+
+  expect_close(given, 6, 3.0)
+}
+
+test "the rounding by hand is no further off than a plain search finds" (
+  size: plain.Width,
+  seed: u32,
+  places: Places,
+) {
+  var rng = random.new(seed)
+  unrounded = plain.mixed_targets(size + 2, 1 + rng.below(5), edit rng)
+  rounding = Rounding { given: unrounded, unrounded, places }
+  found = rounding.table_of(rounding.by_hand())
+  expect plain.lowest_eigenvalue(found) > -1.001e-8
+  expect plain.largest_gap(found, unrounded)
+    <= plain.largest_gap(plain.rounded_by_hand(unrounded, places), unrounded)
+}
+
+// The least distance of any table that agrees, has each changed target within two units, and is as
+// close as the way by hand allows.
 fn least_distance(given: Matrix, unrounded: Matrix, places: Places) -> F64 {
   var tables: List<Matrix> = [given]
   for j in 0..given.size {
@@ -99,8 +119,11 @@ fn least_distance(given: Matrix, unrounded: Matrix, places: Places) -> F64 {
     }
   }
 
-  tables.filter(is_consistent).map(table => plain.distance(table, unrounded)).min()
-    else panic("no table agrees")
+  by_hand = plain.largest_gap(plain.rounded_by_hand(unrounded, places), unrounded)
+  limit = by_hand + 0.999999 * 0.1.powi(places)
+  allowed =
+    tables.filter(table => is_consistent(table) and plain.largest_gap(table, unrounded) <= limit)
+  allowed.map(table => plain.distance(table, unrounded)).min() else panic("no table agrees")
 }
 
 test "no rounding of a small table is closer" (tenths: [plain.Tenths; 6], places: Places) {

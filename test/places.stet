@@ -33,7 +33,24 @@ fn check(size: Size, drawn_count: Size, places: Int, allowed_units: F64) {
   }
 }
 
+// Strong targets leave little room, and some of these have no part, so this takes every search.
+fn check_months(size: Size) {
+  given = List.filled_by(size, i => List.filled_by(size, j => {
+    if (min(i, j), max(i, j)) == (2, 3) { 0.22 } else { 0.99.powi((j - i).abs()).round_to(4) }
+  }))
+
+  unrounded = correlate.repair(given).targets
+  rounded = correlate.repair(given, 2).targets
+  if not correlate.repair(rounded).repairs.is_empty() { panic("the rounded months contradict") }
+  for i, row in rounded {
+    for j, target in row {
+      if not target.is_near(unrounded[i][j], 0.05) { panic("months {i} and {j} got {target}") }
+    }
+  }
+}
+
 fn main() {
+  check_months(300)
   for places in 1..=6 { check(100, 90, places, 3.0) }
   check(300, 290, 2, 5.0)
 }
