@@ -24,7 +24,7 @@ None.
 ## Other rules
 - A contradiction is among the targets alone. A target that ties put out of reach, such as 0.9 between a price and a column that is "yes" one time in twenty, is accepted and approached.
 - Coming as close as normal scores can, and reporting the miss, is enough. That goes for yes-or-no columns that are bound by a rule too: three of which exactly one is "yes" have correlations of -0.5, and asking for those gives about -0.3.
-- The scores needn't be Iman and Conover's shuffled normal quantiles. They're normal draws, corrected over several passes, so the rows won't match another program's.
+- The scores needn't be Iman and Conover's shuffled normal quantiles. They're normal draws, corrected over several passes, so the rows won't match another program's. Where there's a coarse column, some values may then be swapped within their columns, to make up a miss of up to 0.03, or one that chance could have caused.
 - Targets that involve a coarse column are approached as closely as the fine columns leave room for, and are never dropped. None of them comes before another, so one that's out of reach can pull the others off.
 - Falling short isn't a repair. It shows in the achieved correlations, and for a belief, firm or not, in the shortfalls.
 - Targets contradict when their table has an eigenvalue below -1e-8. So 1, -1, and -0.5 among three columns are all allowed.

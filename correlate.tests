@@ -896,3 +896,21 @@ test "whichever pair of months contradicts the rest, those with no part are kept
   given = months(12, strength, (first, first + gap), odd_target)
   _ = keeping_bystanders(given, places)
 }
+
+// With 100 rows each, the events' targets with one another move in steps of 0.01, and by chance.
+test "many rare events don't pull the common columns off their strong targets" {
+  set_time_limit(120s)
+  columns = counting(2, 10_000) + [event(10_000, 2)] + List.filled(17, event(10_000, 100))
+  targets = plain.table_of(20, (i, j) => match (i, j) {
+    (_, 1) => 0.945
+    (_, 2) => 0.812
+    (0 | 1, _) => 0.171
+    (2, _) => 0.101
+    else => 0.667
+  })
+
+  result = joined(columns, targets)
+  for i in 0..3 {
+    for j in 0..20 { expect miss(result, i, j) <= 0.01 }
+  }
+}

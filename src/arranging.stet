@@ -6,6 +6,7 @@ import ./refusal { Refusal }
 import ./reordering { column_of, is_reordering }
 import ./scores
 import ./steering { Course }
+import ./swapping
 import ./targets as settling {
   OnContradiction, Repair, agree, are_rounded, is_consistent, lists_changes,
 }
@@ -22,11 +23,16 @@ const undisturbed = 0.005
 // A target is met if it's missed by no more than this. Steering tries for half of that.
 const met = 0.01
 
-// Steering ends after this many passes in all, or this many in a row that didn't take a tenth off
-// the largest miss. It gives up sooner, like the first search, if that miss is still wide.
-const max_steered_passes = 100
-const max_idle_steered_passes = 25
-const wide_miss = 0.03
+// A miss is narrow if it's within this, or within twice what chance does to its pair. A few swaps
+// can make that up.
+const narrow_miss = 0.03
+
+// Steering ends after this many passes in all, or some in a row that didn't take a tenth off the
+// widest miss. It has less patience while that's over this many times a narrow one.
+const max_steered_passes = 60
+const patience = 10
+const short_patience = 4
+const far_off = 1.3
 
 // The most rounds that it spends between two passes, on balancing the pairs.
 const max_rounds = 300
@@ -88,7 +94,7 @@ pub fn arrange(
 
   independent = scores.uncorrelated(columns.size, row_count, edit rng)
   rough = fine_columns_first(columns, independent, settled.targets)
-  best = steered(columns, independent, settled.targets, rough)
+  best = refined(columns, independent, settled.targets, rough)
   positions =
     List.filled_by(columns.size, i => columns[i].shuffle_ties(best.positions[i], edit rng))
   rows = List.filled_by(row_count, row => positions.map(column => column[row]))
@@ -143,9 +149,13 @@ spec fn Held.fits(self, columns: [Ranking]) -> Bool {
   }
 }
 
+spec fn are_reorderings(positions: [List<Int>], columns: [Ranking]) -> Bool {
+  positions.size == columns.size
+    and every i, column in columns { is_reordering(positions[i], column.size()) }
+}
+
 spec fn Attempt.is_faithful_to(self, columns: [Ranking]) -> Bool {
-  @positions.size == columns.size
-    and (every i, column in columns { is_reordering(@positions[i], column.size()) })
+  are_reorderings(@positions, columns)
     and is_report(@achieved, varying(columns))
     and identical(
       @achieved,
@@ -181,7 +191,7 @@ fn fine_among(columns: [Ranking]) -> List<Int> {
 // Near the most that ties allow, a correlation hardly follows its aim. The first search then pushes
 // that aim until no scores can have them all, and every pair pays for it. So if the targets that it
 // missed may be within reach, this goes on with scores that always stay possible.
-fn steered(
+fn refined(
   columns: [Ranking],
   independent: [List<F64>],
   targets: Matrix,
@@ -190,42 +200,78 @@ fn steered(
   proved require rough.is_faithful_to(columns)
   claim result.is_faithful_to(columns)
 
-  fine = fine_among(columns)
-  var best = rough, best_misses = best.misses(targets)
+  (fine, rough_misses) = (fine_among(columns), rough.misses(targets))
   if fine.size == columns.size
-      or are_within(best_misses, met / 2.0)
-      or not are_within(matrices.block(best_misses, fine), met)
+      or are_within(rough_misses, met / 2.0)
+      or not are_within(matrices.block(rough_misses, fine), met)
       or not ranks.could_reach(columns, targets, met) {
-    return best
+    return rough
   }
+
+  chances = columns.map(column => column.chance())
+  narrow = chances.map(a => chances.map(b => max(narrow_miss, 2.0 * min(a, b))))
+  var next = steered(columns, independent, targets, rough.aims, narrow)
+  if width(next.misses(targets), narrow) <= 1.0 { next = swapped(columns, targets, next) }
+
+  // The fine columns only give up any ground so that every target can be met.
+  misses = next.misses(targets)
+  is_fair = are_within(misses, met) or are_within(matrices.block(misses, fine), undisturbed)
+  if is_fair and standing(misses) < standing(rough_misses) { next } else { rough }
+}
+
+// The widest miss, as a multiple of what's narrow for its pair.
+fn width(misses: Matrix, narrow: Matrix) -> F64 {
+  largest(
+    List.filled_by(misses.size, i => List.filled_by(misses.size, j => misses[i][j] / narrow[i][j]))
+  )
+}
+
+// Returns the pass whose misses had the least width.
+fn steered(
+  columns: [Ranking],
+  independent: [List<F64>],
+  targets: Matrix,
+  aims: Matrix,
+  narrow: Matrix,
+) -> Attempt {
+  claim result.is_faithful_to(columns)
 
   // That many rounds take about as long as a pass.
   rounds = min(max_rounds, 1 + independent[0].size / columns.size)
-  var course = Course(scores.weights_for(best.aims)), record = F64.infinity(), idle_passes = 0
-  for _ in 0..max_steered_passes {
+  var course = Course(scores.weights_for(aims))
+  var best = follow(columns, independent, course.weights, course.aims(), Held {})
+  var misses = best.misses(targets), least = width(misses, narrow), record = least, idle_passes = 0
+  for _ in 1..max_steered_passes {
     invariant best.is_faithful_to(columns)
 
+    if idle_passes >= if least > far_off { short_patience } else { patience } { break }
+    course.correct(misses, rounds)
     next = follow(columns, independent, course.weights, course.aims(), Held {})
     misses = next.misses(targets)
-    worst = largest(misses)
-    if worst <= met / 2.0 { return next }
-
-    // The fine columns only give up any ground so that every target can be met.
-    is_fair = worst <= met or are_within(matrices.block(misses, fine), undisturbed)
-    if is_fair and standing(misses) < standing(best_misses) { (best, best_misses) = (next, misses) }
-
-    (record, idle_passes) = if worst < 0.9 * record {
-      (worst, 0)
+    if are_within(misses, met / 2.0) { return next }
+    if width(misses, narrow) < least { (best, least) = (next, width(misses, narrow)) }
+    (record, idle_passes) = if least < 0.9 * record {
+      (least, 0)
     } else {
       (record, idle_passes + 1)
     }
-
-    patience = if record > wide_miss { max_idle_passes } else { max_idle_steered_passes }
-    if idle_passes >= patience { break }
-    course.correct(misses, rounds)
   }
 
   best
+}
+
+fn swapped(columns: [Ranking], targets: Matrix, start: Attempt) -> Attempt {
+  proved require start.is_faithful_to(columns)
+  claim result.is_faithful_to(columns)
+
+  var positions = copy start.positions
+  for swap in swapping.find(moved_ranks(columns, positions), start.misses(targets), met / 2.0) {
+    invariant are_reorderings(positions, columns)
+
+    positions[swap.column].swap(swap.first_row, swap.second_row)
+  }
+
+  measured(columns, positions, start.aims)
 }
 
 // Meeting every target counts first, and then the least squares.
@@ -326,8 +372,21 @@ fn follow(
     columns[i].follow(scores.mix(independent, weights[i]))
   })
 
-  moved = List.filled_by(columns.size, i => positions[i].map(at => columns[i].ranks[at]))
-  prove moved == range_list(0, columns.size).map(i => columns[i].ranks_at(positions[i]))
+  measured(columns, positions, aims)
+}
+
+fn moved_ranks(columns: [Ranking], positions: [List<Int>]) -> List<List<Int>> {
+  proved require are_reorderings(positions, columns)
+  claim result == range_list(0, columns.size).map(i => columns[i].ranks_at(positions[i]))
+
+  List.filled_by(columns.size, i => positions[i].map(at => columns[i].ranks[at]))
+}
+
+fn measured(columns: [Ranking], take positions: List<List<Int>>, take aims: Matrix) -> Attempt {
+  proved require are_reorderings(positions, columns)
+  claim result.is_faithful_to(columns)
+
+  moved = moved_ranks(columns, positions)
   prove every i, column in columns {
     ranks.is_spread(moved[i]) == ranks.is_spread(column.ranks)
   } by {

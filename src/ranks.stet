@@ -107,6 +107,13 @@ pub fn Ranking.size(self) -> Size { @order.size }
 // fine.
 internal fn Ranking.is_coarse(self) -> Bool { @largest_tie > 1 and @largest_tie * 10 > @size() }
 
+// About how far chance moves this column's correlation with one like it. For a rare event, that's 1
+// over the square root of how many rows have it.
+internal fn Ranking.chance(self) -> F64 {
+  squares = @ranks.map(rank => F64(rank) * F64(rank))
+  if squares.sum() == 0.0 { 0.0 } else { dot(squares, squares).sqrt() / squares.sum() }
+}
+
 // Returns the position of the value that each row gets: the smallest value goes to the row with the
 // lowest score, and so on up.
 internal fn Ranking.follow(self, scores: [F64]) -> List<Int> {

@@ -71,6 +71,24 @@ fn check_drawn(seed: Int) {
     with_ties(scores, edit rng)
   })
 
+  check_measured(columns, seed)
+}
+
+// Rare events that all follow two sources leave their scores no freedom to make up for chance.
+fn check_many_events(seed: Int) {
+  var rng = random.new(seed)
+  points = List.filled_by(100_000, _ => (rng.normal(), rng.normal()))
+  columns = List.filled_by(20, _ => {
+    slope = 0.5 * rng.normal()
+    scores = points.map(((x, y)) => x + slope * y)
+    cut = scores.sorted()[99_000]
+    scores.map(score => F64(Int(score >= cut)))
+  })
+
+  check_measured(columns, seed)
+}
+
+fn check_measured(columns: [List<F64>], seed: Int) {
   ranks = columns.map(column => Ranking.of(column).ranks.map(rank => F64(rank)))
   measured = ranks.map(a => ranks.map(b => {
     (math.dot(a, b) / (math.dot(a, a) * math.dot(b, b)).sqrt()).clamp(-1.0, 1.0)
@@ -81,6 +99,7 @@ fn check_drawn(seed: Int) {
 }
 
 fn main() {
+  check_many_events(1)
   for seed in 0..16 { check_drawn(seed) }
   for seed in 1..=3 {
     check_two_events(1000, seed)
