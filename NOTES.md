@@ -1,7 +1,7 @@
 # Notes
 
 ## Open questions
-None.
+1. May a repair of a nearly full list take longer than a few seconds when its firm beliefs are exactly at the edge? A few of those need a second search to give back exactly the beliefs that have no part, and the worst seen took 12 seconds. Today the exact answer wins, since the rules for the answers were to stay as they are.
 
 ## Rules that must always hold
 1. Every column comes back with exactly the values it had: none is lost, repeated or changed.

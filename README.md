@@ -45,6 +45,8 @@ repaired = correlate.join(columns, targets, edit rng, :repair)
 for change in repaired.repairs { Console.print("{change}") }  // Each -0.9 becomes about -0.5.
 ```
 
+A group of columns that agrees, and has 0 with every other column, comes back exactly as you gave it, with or without places.
+
 Columns of unequal length, a NaN and a malformed table are always refused. src/refusal.stet lists the cases.
 
 ### Repairs in a few decimal places
@@ -66,10 +68,19 @@ fn main() {
 ```
 
 - Each target that the repair changes has at most that many places. It's the number that you'd get by typing its digits, and is never -0. One that ends up as you gave it isn't listed.
-- A table that needs no repair comes back as you gave it, and so do targets with no part in the contradiction. The exception is when the search finds no rounding that agrees around those, as when they tie a repaired target to 0.76068985. Then some of them are changed too, and listed.
+- No target ends further from the unrounded repair than the furthest would *by hand*, plus 1 in the last place. By hand, you'd weaken all of that table's targets by one factor, just until their nearest roundings agree.
+- A table that needs no repair comes back as you gave it, and so do targets with no part in the contradiction. But closeness comes first. If the search finds no rounding around those within that bound, some of them are changed too, and listed. There may be none, as when they tie a repaired target to 0.76068985. The search can also miss one that's there, which is likelier with many columns, strong targets and few places.
 - Any other number of places is refused with `:invalid_places(places)`, even if nothing needs repairing.
 
-The targets still have to agree, so one isn't always rounded to its nearest, and equal ones may be rounded differently. Up to about five columns, you usually get the closest rounding to the unrounded repair, by least squares. Among 20 columns the furthest target moves by about 1 in the last place, and among 300 by about 3. If the columns all follow just one or two others, that can be 2 and 20, so a single place can then lose most of a large table's correlations. Two columns at 1 or -1 get matching targets, which can move those by a further 0.0001. Rounding adds up to half a second for 100 columns, and 3 seconds for 300.
+The targets still have to agree, so one isn't always rounded to its nearest, and equal ones may be rounded differently. Up to about five columns, you usually get the closest rounding within the bound, by least squares. The furthest target moves by about this much, in units of the last place:
+
+| Columns | Unrelated targets | Columns that follow one or two others, or each follow the last closely | Time that rounding adds |
+|-|-|-|-|
+| 20 | 1 | up to 3 | 0.1 seconds |
+| 100 | 2 | up to 5 | up to 1 second |
+| 300 | 2 to 4 | up to 10 | 2 to 8 seconds |
+
+So a single place can lose most of a large table's correlations, and only the list of repairs shows it.
 
 ## Beliefs
 If you only have an opinion on some pairs, give a list of beliefs, in any order. A pair that you don't name is *blank*. Mark a belief as *firm* if a repair mustn't change it.
@@ -103,12 +114,18 @@ fn main() {
 
 A repair can miss its 0.001 if the firm beliefs are themselves exactly at the edge, in rings that hold one another so tightly that their fifteenth digits decide the answer. The worst seen, in 16,000 repairs that were drawn to be hard, was uncertain by 0.01 or more. Its targets still agreed, and kept the firm beliefs.
 
-Fifty columns with 150 beliefs take about 0.2 seconds to fill, up to 2 to repair, and up to 4 to refuse. A belief that's in no ring costs almost nothing, so a chain of 1,000 columns takes 0.2 seconds too. But the time grows as the cube of the number of beliefs that share rings: 600 among 200 columns, or nearly every pair of 50, take 15 to 40 seconds.
+Fifty columns with 150 beliefs take about 0.2 seconds to fill, up to 2 to repair, and up to 4 to refuse. A belief that's in no ring costs almost nothing, so a chain of 1,000 columns takes 0.2 seconds too.
+
+A list that names nearly every pair is also quick. Seventy columns with up to ten blanks and ten firm beliefs take under a second to fill or refuse, and 1 to 3 to repair. If the firm beliefs are exactly at the edge, as a firm 1 is, a repair takes 2 to 4 seconds, and now and then needs a second search. The worst seen, in 160 lists that were drawn to be hard, took 12 seconds.
+
+Between those, the time grows as the cube of the number of beliefs that share rings: 600 among 200 columns take 15 to 40 seconds.
 
 ## How close it gets
 It corrects its aim over up to 30 passes, and keeps the closest by least squares. With a thousand rows and no ties, most targets are met to within 0.001.
 
-A column is *coarse* if some repeated value fills more than a tenth of its rows, as in any yes-or-no column, and otherwise it's *fine*. Targets between two fine columns come first: with enough rows, such as a thousand for twenty columns, they're met as closely as if the fine columns were joined alone, give or take 0.01. If one of them misses by more than 0.005, the fine columns are joined alone, and the coarse ones are then fitted around them, as closely as that leaves room for.
+With enough rows, any targets that normal scores can meet are met to within 0.01, whatever the ties. 100,000 rows are enough if no repeated value is rarer than one in a hundred. Strong targets for yes-or-no columns can take up to 60 more passes, and then some swaps of values within their columns, to make up a miss that's narrow or down to chance.
+
+A column is *coarse* if some repeated value fills more than a tenth of its rows, as in any yes-or-no column, and otherwise it's *fine*. Targets between two fine columns come first: with enough rows, such as a thousand for twenty columns, they're met as closely as if the fine columns were joined alone, give or take 0.01. If one of them misses by more than 0.005, the fine columns are joined alone, and the coarse ones are then fitted around them, as closely as that leaves room for. They only give up more than that, to 0.01 at most, if every target is then met.
 
 Look at `achieved`, since a miss is neither a failure nor a repair, and it's larger in these cases:
 
@@ -118,12 +135,12 @@ Look at `achieved`, since a miss is neither a failure nor a repair, and it's lar
 - Yes-or-no columns are bound by a rule, such as "exactly one of these three" or "this one is either of those". Normal scores can't follow such a rule, and miss by about 0.2 however many rows there are.
 - Ties put a target out of reach. An event that comes one time in twenty can have at most 0.38 with a price, and gets about 0.22 with both price and demand if those two have -0.5. Such a target can pull others that involve a coarse column off by 0.1 or more.
 
-A million rows of ten columns take 3 to 8 seconds. If the targets can't be met, they take about half a minute, or over a minute if many coarse columns then have to be fitted around fine ones. Repairing the targets for 300 columns takes from under a second to over ten. Naming the columns of a contradiction takes under a second among 300, and up to a minute among 1,000.
+A million rows of ten columns take 3 to 8 seconds. If the targets can't be met, or only just, they take half a minute to a minute, or up to two if many coarse columns then have to be fitted around fine ones. Repairing the targets for 300 columns takes from under a second to over ten. Naming the columns of a contradiction takes under a second among 300, and up to a minute among 1,000.
 
 ## What's proved
 The proofs cover `arrange`, `repair` and their versions for beliefs, `join`, `join_beliefs` and `Ranking.of` on Int and F64 columns, and `join_pair` on an F64 and an Int column. Other types run the same code, and are tested.
 
-Every call ends, and uses no clock or random numbers but the generator that it's given. The rest holds for every call that doesn't panic.
+Every call ends, and uses no clock, and no source of chance but the generator that it's given. The rest holds for every call that doesn't panic.
 
 Of the things that are only tested, three bear on many of these rules:
 - That the program is right about what contradicts. Below, "the check" is its own test of a table, and "the search" is its own attempt to fill the blanks between beliefs.
@@ -160,17 +177,19 @@ Of the things that are only tested, three bear on many of these rules:
 
 ## What's checked on every call
 - The returned targets, repaired, rounded or neither, pass the check for contradictions. A repair, a rounding or a filling that didn't would panic, and so would a repair of beliefs whose search gave up.
+- A rounding is within 1 in the last place of the furthest that the program's own rounding by hand moves a target. Any other is discarded.
 - The search for eigenvalues panics if it takes more than 30 steps for each column, and a repair panics if it produces a NaN.
 
 ## What's only tested
 - That the check for contradictions is right. It's compared with determinants, with a separate search for eigenvalues, and with the correlations of real columns.
-- That a repair is the nearest, against Higham's examples and his conditions for it, and that it leaves alone the targets that have no part in the contradiction.
-- That a rounding is found for every repair, how close it is, and that it leaves alone the targets that have no part. For three and four columns, it's compared with every rounding nearby. REVIEWS.md has larger tables where it's far off, or changes a target that it could have kept.
+- That a repair is the nearest, against Higham's examples and his conditions for it, and that it leaves alone the targets that have no part in the contradiction. That includes a separate group that agrees, in a table or in beliefs, with or without places.
+- That a rounding is found for every repair, how close it is, and that it leaves alone the targets that have no part. The bound is compared with a separate rounding by hand, and for three and four columns, the result is compared with every rounding nearby.
 - That the rows from a rounded repair are those of the returned table.
 - That the search for a filling finds one whenever there is one, so that a blank never causes a refusal or a repair. It's compared with the exact rule for rings, and tried on tables that agree with some of their targets left out.
 - That blanks get the greatest determinant, or its limit at the edge, and that a repair of beliefs is the least and leaves alone those that have no part in it. They're compared with exact answers, with the conditions for a greatest determinant, and with a separate search.
 - That the order of the beliefs doesn't matter, that their rows are those of the returned table, and that naming every pair is the same as giving the table.
-- How close the correlations come to their targets, and that those between fine columns come first.
+- How close the correlations come to their targets, and that those between fine columns come first. Targets are measured from normal scores with many kinds of ties, and then asked for.
+- That nearly full lists of beliefs are quick, and that their shortcuts solve the same equations.
 - That the rows are in random order, that tied values are placed at random, and that a constant column's targets don't affect them.
 - That rounding keeps a reported correlation from -1 to 1, and close to the textbook's.
 - That a seed repeats its rows, and the wording of the messages.

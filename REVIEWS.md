@@ -1,4 +1,5 @@
 # Reviews
+The four bugs in these two reviews have been fixed, and the owner has decided their gaps. README.md and NOTES.md say what holds today.
 
 ## 2027-01-07, at 170c1c9
 Tried through a built caller, with the answers checked by separate code:
