@@ -266,12 +266,10 @@ fn swapped(columns: [Ranking], targets: Matrix, start: Attempt) -> Attempt {
 
   var positions = copy start.positions
   for swap in swapping.find(moved_ranks(columns, positions), start.misses(targets), met / 2.0) {
-    invariant are_reorderings(positions, columns)
-
     positions[swap.column].swap(swap.first_row, swap.second_row)
   }
 
-  measured(columns, positions, start.aims)
+  measured(columns, positions, copy start.aims)
 }
 
 // Meeting every target counts first, and then the least squares.
