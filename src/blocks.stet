@@ -5,17 +5,21 @@
 import ./matrices { Matrix }
 import ./partial { Partial }
 
-// Returns each block's columns. Only a block's first column can be in an earlier block. This is
-// Hopcroft and Tarjan's search for biconnected components (1973).
+// Returns each block's columns. Only a block's first column can be in an earlier block.
 pub fn split(targets: Partial) -> List<List<Int>> {
+  has_zero = targets.any(row => row.any(target => target == 0.0))
+  if has_zero { biconnected(within_groups(targets)) } else { biconnected(targets) }
+}
+
+// Hopcroft and Tarjan's search for biconnected components (1973).
+fn biconnected(targets: Partial) -> List<List<Int>> {
   size = targets.size
-  links = within_groups(targets)
-  walk = Walk.of(links)
+  walk = Walk.of(targets)
 
   // The least depth that one target links to, from each column or any that the walk reached by it.
   var highest = copy walk.depths
   for column in reverse walk.order {
-    for other, target in links[column] {
+    for other, target in targets[column] {
       if target is not none { highest[column] = min(highest[column], walk.depths[other]) }
     }
 
