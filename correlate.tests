@@ -914,3 +914,78 @@ test "many rare events don't pull the common columns off their strong targets" {
     for j in 0..20 { expect miss(result, i, j) <= 0.01 }
   }
 }
+
+test "two pairs of columns with beliefs of 0 between them get exactly 0 for their blanks" {
+  settled =
+    repair_beliefs(4, [loose(0, 1, 0.6), loose(2, 3, -0.5), loose(1, 2, 0.0), loose(0, 3, 0.0)])
+  expect settled.repairs.is_empty()
+  expect bits_of(settled.targets) == bits_of(table_with(4, [(0, 1, 0.6), (2, 3, -0.5)]))
+}
+
+test "a firm 0 inside a group still counts, and a belief outside its ring is left alone" {
+  Settled { targets, repairs } =
+    repair_beliefs(4, [firm(0, 2, 0.0), loose(0, 1, 0.9), loose(1, 2, 0.9), loose(2, 3, 0.5)])
+  expect repairs.map(change => (change.first, change.second)) == [(0, 1), (1, 2)]
+  expect repairs.all(change => change.repaired.is_near(0.707, 0.001))
+  expect targets[0][2] == 0.0 and targets[2][3] == 0.5
+  expect targets[0][3].is_near(0.0, 0.001) and targets[1][3].is_near(0.354, 0.001)
+}
+
+test "two groups of beliefs that each contradict are repaired apart, and listed together" {
+  opposed = [(0, 4), (2, 4), (1, 3), (1, 5), (3, 5)].map(((i, j)) => loose(i, j, -0.9))
+  Settled { targets, repairs } = repair_beliefs(6, [firm(0, 2, -0.9)] + opposed)
+  expect repairs.map(change => (change.first, change.second, change.repaired.round_to(3)))
+    == [(0, 4, -0.224), (1, 3, -0.5), (1, 5, -0.5), (2, 4, -0.224), (3, 5, -0.5)]
+  expect targets[each(0, 2, 4)][each(1, 3, 5)].bits() == 0.0.bits()
+}
+
+test "a refusal of beliefs about nearly every pair of 70 columns names just the three at fault" {
+  set_time_limit(120s)
+  at_fault = [10, 20, 30]
+  var beliefs = List<Belief>()
+  for j in 0..70 {
+    for i in 0..min(j, 68) {
+      target = if at_fault.has(i) and at_fault.has(j) { -0.6 } else { 0.1 }
+      beliefs.push(Belief { first: i, second: j, target, is_firm: (i, j) == (10, 20) })
+    }
+  }
+
+  expect believed(counting(70, 10), beliefs) fails :contradictory([10, 20, 30])
+}
+
+// A price, and events that come one time in five and one in ten.
+fn price_and_events(row_count: Size) -> List<List<Int>> {
+  counting(1, row_count) + [event(row_count, 5), event(row_count, 10)]
+}
+
+// These are near the most that the ties of those columns allow.
+const strong_targets: List<(Int, Int, F64)> = [(0, 1, 0.69), (0, 2, -0.51), (1, 2, -0.16)]
+
+test "strong beliefs about yes-or-no columns are met, with the rows of their table" {
+  (columns, seed) = (price_and_events(1000), each(1..=3))
+  result = believed(columns, [firm(0, 1, 0.69), loose(0, 2, -0.51), loose(1, 2, -0.16)], seed)
+  expect result.repairs.is_empty() and result.shortfalls.is_empty()
+  expect result.rows == joined(columns, table_with(3, strong_targets), seed).rows
+}
+
+test "a constant column doesn't disturb strong targets for yes-or-no columns" {
+  (columns, seed) = (price_and_events(1000) + [List.filled(1000, 7)], each(1..=3))
+  result = joined(columns, table_with(4, strong_targets), seed)
+  for (i, j, _) in strong_targets { expect miss(result, i, j) <= 0.01 }
+  expect result.achieved[3].all(correlation => correlation is none)
+  expect joined(columns, table_with(4, strong_targets + [(0, 3, 0.3)]), seed).rows == result.rows
+}
+
+test "tied values are placed at random even under strong targets" {
+  columns = price_and_events(10_000)
+  var rng = random.new(each(1..=3))
+  plan = arrange(columns.map(column => Ranking.of(column)), table_with(3, strong_targets), edit rng)
+  expect largest_miss(plan) <= 0.01
+  for tied in [1, 2] {
+    for _, rows in plan.rows.group_by(at => columns[tied][at[tied]]) {
+      (prices, positions) = (rows.map(at => columns[0][at[0]]), rows.map(at => at[tied]))
+      drift = correlations([Ranking.of(prices).ranks, Ranking.of(positions).ranks])[0][1]
+      expect drift is some(correlation) and correlation.abs() <= 0.15
+    }
+  }
+}
