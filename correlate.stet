@@ -6,6 +6,7 @@ pub module
 import random { Rng }
 import ./src/arranging { arranged_ranks, can_join, is_fault_of_join }
 import ./src/beliefs as believing { is_settlement }
+import ./src/consistency { is_consistent }
 import ./src/matrices { is_table }
 import ./src/ranks {
   can_rank, centered_ranks, correlations, has_nan_at, is_report, ranks_move_with_values, varies,
@@ -15,8 +16,7 @@ import ./src/refusal
 import ./src/reordering { column_of, is_reordering, keeps_values }
 import ./src/shortfalls as missing { lists_shortfalls }
 import ./src/targets as settling {
-  agree, are_rounded, can_round_to, can_settle, is_consistent, is_fault_in, is_fault_of_places,
-  lists_changes,
+  agree, are_rounded, can_round_to, can_settle, is_fault_in, is_fault_of_places, lists_changes,
 }
 
 pub type Joined<Row> = arranging.Joined<Row>

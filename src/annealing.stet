@@ -8,8 +8,8 @@
 // The *lift* first grows, which pushes the table into agreement, and then fades, which lets it
 // settle back against the edge. Until the table agrees, some *slack* is added to its diagonal.
 import random { Rng }
+import ./consistency { is_consistent_within }
 import ./matrices { Matrix, with_slack }
-import ./targets { eigenvalue_tolerance, is_consistent }
 
 // Over its sweeps, the lift can grow by this factor, and then it fades to this value.
 const lift_range = 1e5
@@ -106,12 +106,8 @@ fn Search.squares(self) -> F64 {
 
 fn Search.agrees(self, slack: F64) -> Bool {
   scale = @table[0][0]
-  is_consistent(
-    with_slack(
-      @table.map(row => row.map(entry => entry / scale)),
-      slack / scale + @tolerance - eigenvalue_tolerance,
-    )
-  )
+  targets = @table.map(row => row.map(entry => entry / scale))
+  is_consistent_within(targets, slack / scale + @tolerance)
 }
 
 // Gives each entry its chances to move, and returns false if the table didn't agree to begin with.

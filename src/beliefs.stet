@@ -1,11 +1,12 @@
 // Turns a list of beliefs into a full table of targets, and repairs them if the caller asks.
 import ./conflicts { are_columns }
+import ./consistency { is_consistent }
 import ./filling
 import ./matrices { Matrix, is_square, is_table }
 import ./mending
 import ./partial { Partial }
 import ./refusal { Flaw, Refusal }
-import ./targets as settling { OnContradiction, Repair, Settled, is_consistent }
+import ./targets as settling { OnContradiction, Repair, Settled }
 
 // The rank correlation that's wanted between two columns, which may come in either order. A repair
 // never changes a firm belief.

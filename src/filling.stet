@@ -1,9 +1,9 @@
 // Decides whether targets with blanks can all hold, and fills the blanks so as to assume the least.
 import ./barrier
 import ./blocks
+import ./consistency { eigenvalue_tolerance, is_consistent }
 import ./matrices { Matrix, is_table }
 import ./partial { Partial }
-import ./targets as settling { eigenvalue_tolerance, is_consistent }
 
 // Less slack than this would be lost in the rounding of the targets.
 const least_slack = 1e-15

@@ -1,6 +1,7 @@
 import math { pi }
 import random
 import ./plain
+import ./targets as settling
 
 // Target k is between columns k and k + 1, and the last closes the ring.
 fn ring(targets: [F64]) -> Partial {

@@ -5,8 +5,9 @@
 part weakening
 
 import ./annealing { Cell }
+import ./consistency { eigenvalue_tolerance, is_consistent }
 import ./matrices { Matrix, dot, is_square, is_table, with_slack }
-import ./targets { contradicting_groups, eigenvalue_tolerance, is_consistent }
+import ./targets { contradicting_groups }
 
 pub type Places = Int where 1 <= it <= 6
 

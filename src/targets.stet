@@ -1,7 +1,8 @@
 // Decides whether a table of target correlations can be used, and repairs it if the caller asks.
 import ./blocks
 import ./conflicts { are_columns }
-import ./matrices { Matrix, add_scaled, is_square, is_table }
+import ./consistency { eigenvalue_tolerance, is_consistent }
+import ./matrices { Matrix, is_square, is_table }
 import ./nearest
 import ./partial
 import ./refusal { Refusal }
@@ -10,10 +11,6 @@ import ./rounding { Places }
 // A table that another program computed is often symmetric, with ones on its diagonal, only to
 // within rounding.
 const entry_tolerance = 1e-12
-
-// How far below zero an eigenvalue may be. Targets such as 1, or -0.5 among three columns, make one
-// exactly zero, and rounding mustn't turn that into a contradiction.
-pub const eigenvalue_tolerance = 1e-8
 
 // A repair's arithmetic disturbs even the targets that have no part in the contradiction, by less
 // than this.
@@ -119,46 +116,6 @@ pub proof fn stays_settled(targets: Matrix) {
 }
 
 fn is_same(a: F64, b: F64) -> Bool { (a - b).abs() <= entry_tolerance }
-
-// The correlations of real columns always form a matrix with no negative eigenvalue. That's so,
-// within the tolerance, exactly when adding it to the diagonal gives one with a Cholesky factor.
-// This reads nothing below the diagonal, so its answer only means something for a symmetric table.
-//
-// Each sum takes its terms in order, so columns that have 0 with a group can't affect even its
-// rounding. A table passes exactly when each of its separate groups would pass alone.
-pub simd fn is_consistent(targets: Matrix) -> Bool {
-  // A single target has nothing to contradict.
-  claim if targets.size == 2 and is_table(targets) { result }
-
-  // Each of the factor's rows starts at the diagonal.
-  var factor = Matrix()
-  for i, wanted in targets {
-    invariant factor.size == i
-    invariant if i == 1 and targets.size == 2 and is_table(targets) {
-      factor[0].size == 2 and factor[0][1].abs() <= 1.0 + 1e-12
-    }
-
-    var row = copy wanted[i..]
-    row[0] += eigenvalue_tolerance
-    for j, earlier in factor {
-      invariant row.size == wanted.size - i
-      invariant if j == 0 and is_table(targets) { row[0] == 1.0 + eigenvalue_tolerance }
-      invariant if i == 0 and targets.size == 2 and is_table(targets) {
-        identical(row[1], wanted[1])
-      }
-
-      invariant if j == 1 and targets.size == 2 and is_table(targets) { row[0] > 0.0 }
-
-      add_scaled(edit row, -earlier[i - j], earlier[i - j..])
-    }
-
-    if not (row[0] > 0.0) { return false }
-    root = row[0].sqrt()
-    factor.push(row.map(entry => entry / root))
-  }
-
-  true
-}
 
 fn conflicting_columns(requested: [List<F64>]) -> List<Int> {
   proved require is_square(requested, requested.size)

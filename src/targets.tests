@@ -34,36 +34,6 @@ test "targets just past the edge are refused" {
   expect usable(three(1.0, 0.5, 0.501)) fails :contradictory([0, 1, 2])
 }
 
-test "three targets contradict exactly when their determinant is negative" {
-  for a in -10..=10 {
-    for b in -10..=10 {
-      for c in -10..=10 {
-        determinant = 1000 + 2 * a * b * c - 10 * (a * a + b * b + c * c)
-        expect is_consistent(plain.targets_from(3, [a, b, c])) == (determinant >= 0)
-      }
-    }
-  }
-}
-
-// With each pair's target at t, the lowest eigenvalue is 1 + (size - 1) * t.
-test "the line is drawn at an eigenvalue of -1e-8, whatever the size" {
-  size = each(3, 4, 10, 50)
-  expect is_consistent(plain.all_pairs(size, (-1.0 - 0.99e-8) / F64(size - 1)))
-  expect not is_consistent(plain.all_pairs(size, (-1.0 - 1.01e-8) / F64(size - 1)))
-}
-
-test "targets contradict exactly when a plain search finds a negative eigenvalue" (
-  size: plain.Width,
-  entries: List<plain.Tenths>,
-  seed: u32,
-) {
-  for targets in [plain.targets_from(size, entries), plain.awkward_targets(size, seed)] {
-    // Within rounding of the line, either answer is right.
-    margin = plain.lowest_eigenvalue(targets) + 1e-8
-    expect is_consistent(targets) == (margin > 0.0) or margin.abs() < 1e-13
-  }
-}
-
 // With so few rows, most of these tables are at the very edge of what's possible.
 test "the correlations that real columns have are never called a contradiction" (
   size: plain.Width,
