@@ -2,13 +2,20 @@
 //
 // Two targets are in the same block if some ring of targets has both, so one that's in no ring is a
 // block by itself. Blocks share at most one column, and any tables for them fit together.
+//
+// Blocks divide the groups of groups.stet further. A 0 between two groups counts as a blank, so no
+// block spans them. A 0 inside a group is a target like any other, and can close a ring.
+import ./groups
 import ./matrices { Matrix }
 import ./partial { Partial }
+import ./walks { Walk }
 
 // Returns each block's columns. Only a block's first column can be in an earlier block.
 pub fn split(targets: Partial) -> List<List<Int>> {
+  // Without a 0 there's nothing to leave out, and looking for the groups anyway would make it
+  // several times slower to refuse a long chain.
   has_zero = targets.any(row => row.any(target => target == 0.0))
-  if has_zero { biconnected(within_groups(targets)) } else { biconnected(targets) }
+  if has_zero { biconnected(groups.with_blanks_between(targets)) } else { biconnected(targets) }
 }
 
 // Hopcroft and Tarjan's search for biconnected components (1973).
@@ -42,58 +49,6 @@ fn biconnected(targets: Partial) -> List<List<Int>> {
   }
 
   blocks
-}
-
-// Returns each *group*, from its lowest column up. That's a set of columns that chains of targets
-// other than 0 link together.
-pub fn groups(targets: Partial) -> List<List<Int>> {
-  walk = Walk.of(partial.table_of(targets.size, (i, j) => {
-    if targets[i][j] == 0.0 { none } else { targets[i][j] }
-  }))
-
-  var found = List<List<Int>>()
-  for column in walk.order {
-    if walk.parents[column] is none { found.push([]) }
-    found[found.size - 1].push(column)
-  }
-
-  found.map(group => group.sorted())
-}
-
-// Leaves out the zeros between groups, which is what those pairs would be filled with anyway.
-fn within_groups(targets: Partial) -> Partial {
-  var kept = partial.table_of(targets.size, (_, _) => none)
-  for group in groups(targets) {
-    matrices.set_block(edit kept, group, matrices.block(targets, group))
-  }
-
-  kept
-}
-
-// A depth-first walk along the targets, which visits every column.
-type Walk { order: List<Int>, parents: List<Int?>, depths: List<Int> }
-
-fn Walk.of(targets: Partial) -> Walk {
-  size = targets.size
-  var walk = Walk { order: [], parents: List.filled(size, none), depths: List.filled(size, 0) }
-  var unseen = List.filled_by(size, column => column), path = List<Int>()
-  while not unseen.is_empty() {
-    decreases 2 * unseen.size + path.size
-
-    parent = path.last()
-    if unseen.find_where(
-      column => parent is none or (parent is some(from) and targets[from][column] is not none)
-    ) is some(at) {
-      column = unseen.remove(at)
-      walk.order.push(column)
-      (walk.parents[column], walk.depths[column]) = (parent, path.size)
-      path.push(column)
-    } else {
-      _ = path.pop()
-    }
-  }
-
-  walk
 }
 
 // Returns the table with the greatest determinant that has these tables for its blocks. An entry

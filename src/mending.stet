@@ -2,6 +2,7 @@
 import ./barrier { Change }
 import ./blocks
 import ./filling
+import ./groups
 import ./matrices
 import ./partial { Partial }
 
@@ -17,16 +18,18 @@ const max_disturbance = 0.0005
 // Returns the nearest targets that agree and keep the `firm` ones, which have to agree safely.
 pub fn nearest(targets: Partial, firm: Partial) -> Partial {
   var repaired = copy targets
-  for group in blocks.groups(targets) {
-    among = matrices.block(targets, group)
-    if filling.agree(among) { continue }
-    matrices.set_block(edit repaired, group, nearest_for_group(among, matrices.block(firm, group)))
-  }
+  groups.repair_each(
+    edit repaired,
+    targets,
+    group => filling.agree(matrices.block(targets, group)),
+    group => mended_block_by_block(matrices.block(targets, group), matrices.block(firm, group)),
+  )
 
   repaired
 }
 
-fn nearest_for_group(targets: Partial, firm: Partial) -> Partial {
+// Within a group that contradicts, each block is repaired unless it agrees with room to spare.
+fn mended_block_by_block(targets: Partial, firm: Partial) -> Partial {
   var repaired = copy targets
   for columns in blocks.split(targets) {
     block = matrices.block(targets, columns)

@@ -26,6 +26,8 @@ pub fn table_of(size: Size, entry: fn(Int, Int) -> F64?) -> Partial {
   })
 }
 
+pub fn from_full(targets: Matrix) -> Partial { table_of(targets.size, (i, j) => targets[i][j]) }
+
 pub fn has_blank(targets: Partial) -> Bool { targets.any(row => row.any(target => target is none)) }
 
 pub fn complete_columns(targets: Partial) -> List<Int> {

@@ -229,3 +229,17 @@ pub fn rounded_by_hand(repaired: [List<F64>], places: Int) -> List<List<F64>> {
     }
   }
 }
+
+// Whether targets lead from one column to another without passing through `avoided`.
+pub fn is_linked(targets: [List<F64?>], from: Int, to: Int, avoided: Int) -> Bool {
+  var reached = Set.of([from])
+  for _ in targets {
+    for i in reached.keys() {
+      for j, target in targets[i] {
+        if target is not none and j != avoided { reached.add(j) }
+      }
+    }
+  }
+
+  reached.has(to)
+}

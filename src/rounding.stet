@@ -6,8 +6,9 @@ part weakening
 
 import ./annealing { Cell }
 import ./consistency { eigenvalue_tolerance, is_consistent }
+import ./groups
 import ./matrices { Matrix, dot, is_square, is_table, with_slack }
-import ./targets { contradicting_groups }
+import ./partial
 
 pub type Places = Int where 1 <= it <= 6
 
@@ -56,9 +57,12 @@ pub fn to_places(given: Matrix, unrounded: Matrix, places: Places) -> Matrix {
 
 fn Rounding.search_each_group(self) -> Digits {
   var digits: Digits = List.filled(@given.size, List.filled(@given.size, none))
-  for columns in contradicting_groups(@given) {
-    matrices.set_block(edit digits, columns, @among(columns).search())
-  }
+  groups.repair_each(
+    edit digits,
+    partial.from_full(@given),
+    group => is_consistent(matrices.block(@given, group)),
+    group => @among(group).search(),
+  )
 
   digits
 }

@@ -1,7 +1,7 @@
 // Decides whether a table of target correlations can be used, and repairs it if the caller asks.
-import ./blocks
 import ./conflicts { are_columns }
 import ./consistency { eigenvalue_tolerance, is_consistent }
+import ./groups
 import ./matrices { Matrix, is_square, is_table }
 import ./nearest
 import ./partial
@@ -149,9 +149,12 @@ pub fn nearest_consistent(targets: Matrix) -> Matrix {
   claim result.size == targets.size and is_table(result) and is_consistent(result)
 
   var found = copy targets
-  for columns in contradicting_groups(targets) {
-    matrices.set_block(edit found, columns, nearest_for_group(matrices.block(targets, columns)))
-  }
+  groups.repair_each(
+    edit found,
+    partial.from_full(targets),
+    group => is_consistent(matrices.block(targets, group)),
+    group => nearest_without_noise(matrices.block(targets, group)),
+  )
 
   repaired = matrices.unit_symmetric(targets.size, (i, j) => {
     if not (-1.0 <= found[i][j] <= 1.0) { panic("a repaired target is out of range") }
@@ -165,14 +168,7 @@ pub fn nearest_consistent(targets: Matrix) -> Matrix {
   repaired
 }
 
-// Groups of columns that have only zeros between them can't affect one another. So each of these is
-// repaired apart, and any other is left alone.
-pub fn contradicting_groups(targets: Matrix) -> List<List<Int>> {
-  blocks.groups(partial.table_of(targets.size, (i, j) => targets[i][j]))
-    .filter(columns => not is_consistent(matrices.block(targets, columns)))
-}
-
-fn nearest_for_group(targets: Matrix) -> Matrix {
+fn nearest_without_noise(targets: Matrix) -> Matrix {
   found = nearest.correlation_matrix(targets)
   quiet = without_noise(found, targets, repair_noise)
   if is_consistent(quiet) { return quiet }
