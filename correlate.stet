@@ -6,6 +6,7 @@ pub module
 import random { Rng }
 import ./src/arranging { arranged_ranks, can_join, is_fault_of_join }
 import ./src/beliefs as believing { is_settlement }
+import ./src/changes { lists_changes }
 import ./src/consistency { is_consistent }
 import ./src/matrices { is_table }
 import ./src/ranks {
@@ -16,7 +17,7 @@ import ./src/refusal
 import ./src/reordering { column_of, is_reordering, keeps_values }
 import ./src/shortfalls as missing { lists_shortfalls }
 import ./src/targets as settling {
-  agree, are_rounded, can_round_to, can_settle, is_fault_in, is_fault_of_places, lists_changes,
+  agree, are_rounded, can_round_to, can_settle, is_fault_in, is_fault_of_places,
 }
 
 pub type Joined<Row> = arranging.Joined<Row>
@@ -28,8 +29,8 @@ pub type Refusal = refusal.Refusal
 pub type Flaw = refusal.Flaw
 pub type Belief = believing.Belief
 pub type OnContradiction = settling.OnContradiction
-pub type Repair = settling.Repair
-pub type Settled = settling.Settled
+pub type Repair = changes.Repair
+pub type Settled = changes.Settled
 
 // Joins equally long columns into rows whose rank correlations are close to the targets. Each row
 // has one value from each column, and `targets[i][j]` is the target for columns i and j. A repair

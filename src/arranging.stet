@@ -1,5 +1,6 @@
 // Chooses which value of each column goes in each row.
 import random { Rng }
+import ./changes { Repair, lists_changes }
 import ./consistency { is_consistent }
 import ./matrices { Matrix, dot, is_table }
 import ./ranks { Ranking, is_report, varying }
@@ -8,7 +9,7 @@ import ./reordering { column_of, is_reordering }
 import ./scores
 import ./steering { Course }
 import ./swapping
-import ./targets as settling { OnContradiction, Repair, agree, are_rounded, lists_changes }
+import ./targets as settling { OnContradiction, agree, are_rounded }
 
 // The search ends once every correlation is this close, which is half a unit in the third decimal
 // place, or after this many passes in all, or this many in a row that came no closer.

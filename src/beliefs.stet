@@ -1,12 +1,14 @@
 // Turns a list of beliefs into a full table of targets, and repairs them if the caller asks.
+import ./changes { Repair, Settled }
 import ./conflicts { are_columns }
 import ./consistency { is_consistent }
 import ./filling
 import ./matrices { Matrix, is_square, is_table }
 import ./mending
+import ./nearest { nearest_consistent }
 import ./partial { Partial }
 import ./refusal { Flaw, Refusal }
-import ./targets as settling { OnContradiction, Repair, Settled }
+import ./targets as settling { OnContradiction }
 
 // The rank correlation that's wanted between two columns, which may come in either order. A repair
 // never changes a firm belief.
@@ -39,7 +41,7 @@ pub fn settle(size: Size, beliefs: [Belief], on_contradiction: OnContradiction) 
   }
 
   targets = repaired(size, beliefs)
-  Settled { repairs: changes(size, beliefs, targets), targets }
+  Settled { repairs: changed_beliefs(size, beliefs, targets), targets }
 }
 
 fn repaired(size: Size, beliefs: [Belief]) -> Matrix {
@@ -51,11 +53,11 @@ fn repaired(size: Size, beliefs: [Belief]) -> Matrix {
 
   (requested, firm) = (targets_of(size, beliefs), firm_targets_of(size, beliefs))
   if not partial.has_blank(requested) and not beliefs.any(belief => belief.is_firm) {
-    return settling.nearest_consistent(partial.filled_from(requested, (_, _) => 0.0))
+    return nearest_consistent(partial.filled_from(requested, (_, _) => 0.0))
   }
 
-  nearest = mending.nearest(requested, firm)
-  kept = partial.table_of(size, (i, j) => firm[i][j] else nearest[i][j])
+  mended = mending.nearest(requested, firm)
+  kept = partial.table_of(size, (i, j) => firm[i][j] else mended[i][j])
   used = filled(kept)
   prove every belief in beliefs {
     if belief.is_firm { used[belief.first][belief.second] == belief.target }
@@ -67,7 +69,7 @@ fn repaired(size: Size, beliefs: [Belief]) -> Matrix {
   used
 }
 
-fn changes(size: Size, beliefs: [Belief], used: Matrix) -> List<Repair> {
+fn changed_beliefs(size: Size, beliefs: [Belief], used: Matrix) -> List<Repair> {
   proved require are_valid(size, beliefs), used.size == size, is_table(used)
   claim lists_changes(result, beliefs, used)
 
@@ -78,7 +80,7 @@ fn changes(size: Size, beliefs: [Belief], used: Matrix) -> List<Repair> {
     identical(before[belief.pair().0][belief.pair().1], belief.target)
   }
 
-  settling.changes(before, used)
+  changes.between(before, used)
 }
 
 fn check(size: Size, beliefs: [Belief]) fails Refusal {
@@ -201,7 +203,7 @@ spec fn lists_changes(repairs: [Repair], beliefs: [Belief], used: Matrix) -> Boo
     used[belief.first][belief.second] == belief.target
       or any repair in repairs { belief.names(repair.first, repair.second) }
   })
-    and settling.is_in_order(repairs)
+    and changes.is_in_order(repairs)
     and every repair in repairs {
       0 <= repair.first < repair.second < used.size
         and identical(repair.repaired, used[repair.first][repair.second])

@@ -1,6 +1,6 @@
 import random
+import ./nearest { nearest_consistent }
 import ./plain
-import ./targets { nearest_consistent }
 
 fn shortened(given: Matrix, places: Places) -> Matrix {
   to_places(given, nearest_consistent(given), places)

@@ -1,8 +1,8 @@
 // Lists the beliefs that the rows missed.
 import ./beliefs as believing { Belief, are_valid }
+import ./changes { Repair }
 import ./matrices { Matrix, is_square }
 import ./partial { has_size }
-import ./targets as settling { Repair }
 
 // A belief that's missed by no more than this counts as met.
 const allowed_miss = 0.01

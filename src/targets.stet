@@ -1,10 +1,9 @@
-// Decides whether a table of target correlations can be used, and repairs it if the caller asks.
+// Accepts or refuses a table of targets, and has it repaired and rounded if the caller asks.
+import ./changes { Repair, Settled, lists_changes }
 import ./conflicts { are_columns }
-import ./consistency { eigenvalue_tolerance, is_consistent }
-import ./groups
+import ./consistency { is_consistent }
 import ./matrices { Matrix, is_square, is_table }
-import ./nearest
-import ./partial
+import ./nearest { nearest_consistent }
 import ./refusal { Refusal }
 import ./rounding { Places }
 
@@ -12,23 +11,7 @@ import ./rounding { Places }
 // within rounding.
 const entry_tolerance = 1e-12
 
-// A repair's arithmetic disturbs even the targets that have no part in the contradiction, by less
-// than this.
-const repair_noise = 1e-9
-
 pub type OnContradiction = refuse | repair
-
-// One target that was changed. `first` and `second` are its columns, and `first` is the lower.
-pub data Repair { first: Int, second: Int, requested: F64, repaired: F64 }
-
-Repair is Shown {
-  fn text(self) -> Text {
-    "the target for columns {@first} and {@second} was changed from {@requested} to {@repaired}"
-  }
-}
-
-// Targets that agree with one another, and every change that it took to make them agree.
-pub data Settled { targets: Matrix, repairs: List<Repair> }
 
 pub fn settle(
   requested: [List<F64>],
@@ -63,7 +46,7 @@ pub fn settle(
         unrounded
       }
 
-      Settled { repairs: changes(requested, repaired), targets: repaired }
+      Settled { repairs: changes.between(requested, repaired), targets: repaired }
     }
   }
 }
@@ -142,108 +125,6 @@ fn among(requested: [List<F64>], columns: [Int]) -> Matrix {
   }
 
   matrices.unit_symmetric(columns.size, (i, j) => requested[columns[i]][columns[j]])
-}
-
-pub fn nearest_consistent(targets: Matrix) -> Matrix {
-  proved require is_table(targets)
-  claim result.size == targets.size and is_table(result) and is_consistent(result)
-
-  var found = copy targets
-  groups.repair_each(
-    edit found,
-    partial.from_full(targets),
-    group => is_consistent(matrices.block(targets, group)),
-    group => nearest_without_noise(matrices.block(targets, group)),
-  )
-
-  repaired = matrices.unit_symmetric(targets.size, (i, j) => {
-    if not (-1.0 <= found[i][j] <= 1.0) { panic("a repaired target is out of range") }
-    found[i][j]
-  })
-
-  if not is_consistent(repaired) {
-    panic("the nearest correlation matrix has a negative eigenvalue")
-  }
-
-  repaired
-}
-
-fn nearest_without_noise(targets: Matrix) -> Matrix {
-  found = nearest.correlation_matrix(targets)
-  quiet = without_noise(found, targets, repair_noise)
-  if is_consistent(quiet) { return quiet }
-
-  // Among many columns, changes as small as noise can add up to one that's needed. Those below this
-  // limit can't move an eigenvalue by more than half of the tolerance.
-  without_noise(found, targets, eigenvalue_tolerance / F64(2 * targets.size))
-}
-
-fn without_noise(found: Matrix, targets: Matrix, noise: F64) -> Matrix {
-  matrices.unit_symmetric(targets.size, (i, j) => {
-    if found[i][j].is_near(targets[i][j], noise) { targets[i][j] } else { found[i][j] }
-  })
-}
-
-pub fn changes(before: [List<F64>], after: [List<F64>]) -> List<Repair> {
-  proved require is_square(before, before.size), is_square(after, before.size)
-  claim lists_changes(result, before, after)
-
-  var repairs = List<Repair>()
-  for first in 0..before.size {
-    // No change in an earlier row was missed.
-    invariant every i in 0..first {
-      every j in i + 1..before.size { after[i][j] == before[i][j] or is_listed(repairs, i, j) }
-    }
-
-    invariant is_in_order(repairs) and every repair in repairs { repair.first < first }
-
-    for second in first + 1..before.size {
-      invariant every repair in repairs { repair.is_change(before, after) }
-      invariant is_in_order(repairs) and every repair in repairs { repair.is_before(first, second) }
-
-      (requested, repaired) = (before[first][second], after[first][second])
-      if repaired != requested { repairs.push(Repair { first, second, requested, repaired }) }
-    }
-  }
-
-  repairs
-}
-
-// The repairs are exactly the pairs whose target isn't the one that was requested, each once.
-pub spec fn lists_changes(repairs: [Repair], requested: [List<F64>], used: [List<F64>]) -> Bool {
-  is_square(requested, requested.size)
-    and is_square(used, requested.size)
-    and (every repair in repairs { repair.is_change(requested, used) })
-    and is_in_order(repairs)
-    and every first in 0..requested.size {
-      every second in first + 1..requested.size {
-        used[first][second] == requested[first][second] or is_listed(repairs, first, second)
-      }
-    }
-}
-
-spec fn Repair.is_change(self, requested: [List<F64>], used: [List<F64>]) -> Bool {
-  require is_square(requested, requested.size), is_square(used, requested.size)
-
-  0 <= @first < @second < requested.size
-    and identical(@requested, requested[@first][@second])
-    and identical(@repaired, used[@first][@second])
-    and @repaired != @requested
-}
-
-spec fn is_listed(repairs: [Repair], first: Int, second: Int) -> Bool {
-  any repair in repairs { repair.first == first and repair.second == second }
-}
-
-// By first column and then by second, so no pair comes twice.
-pub spec fn is_in_order(repairs: [Repair]) -> Bool {
-  every at, later in repairs {
-    every earlier in 0..at { repairs[earlier].is_before(later.first, later.second) }
-  }
-}
-
-spec fn Repair.is_before(self, first: Int, second: Int) -> Bool {
-  @first < first or (@first == first and @second < second)
 }
 
 // The requests that have to be accepted. The limit on size, here and below, is that of any list.
