@@ -18,6 +18,7 @@ import ./curvature { Curvature, Method, quickest_method }
 import ./matrices { Matrix }
 import ./partial { Partial }
 import ./precise { Factor, Precise, dot }
+import ./terms { Term }
 
 // Newton's decrement says how far weights are from their best. Below 1, it proves that there's a
 // table with these targets, and each further step then squares it.
@@ -38,10 +39,6 @@ const rounding_slack = 1e-13
 // Each slack takes about 5 steps, and hard cases a few dozen.
 const max_steps = 200
 const max_whole_steps = 8
-
-// A target on or above the diagonal. One that's on it has half of the inverse's entry as its
-// weight.
-pub data Term { first: Int, second: Int, target: F64, is_loose: Bool }
 
 type Search { size: Size, terms: List<Term>, method: Method, slack: F64 = 1.0, give: F64 = 1.0 }
 
@@ -206,10 +203,6 @@ fn Survey.tangent(self, slack: F64, give: F64) -> List<Precise> {
   }))
 }
 
-pub fn Term.on_diagonal(self) -> F64 {
-  if @first == @second { 1.0 } else { 0.0 }
-}
-
 fn Search.of(targets: Partial, held: Partial) -> Search {
   var terms = List<Term>()
   for first, row in targets {
@@ -221,11 +214,6 @@ fn Search.of(targets: Partial, held: Partial) -> Search {
   }
 
   Search { size: targets.size, method: quickest_method(targets.size, terms), terms }
-}
-
-// How far the term's entry should be above its target.
-fn Term.excess(self, weight: Precise, slack: F64, give: F64) -> Precise {
-  if @is_loose { weight.scaled(give) } else { Precise.of(@on_diagonal() * slack) }
 }
 
 // The entries that the table should have.

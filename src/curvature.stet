@@ -8,9 +8,9 @@
 // for every pair of 70 columns. But if all the entries were held, or all were loose, a few products
 // of tables would do. So where most are alike, it solves for that *uniform* table, and corrects the
 // values at the *exceptions* until those come out right too (Woodbury's identity).
-import ./barrier { Term }
 import ./precise { Factor, Precise, Row }
 import ./spectra { Spectrum }
+import ./terms { Term }
 
 // Elimination loses the fewest digits, so a repair uses it for up to this many terms whatever it
 // costs.
