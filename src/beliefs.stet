@@ -111,7 +111,7 @@ fn firm_targets_of(size: Size, beliefs: [Belief]) -> Partial { tabulate(size, be
 
 // From here on, the order of the beliefs and of their columns is forgotten.
 fn tabulate(size: Size, beliefs: [Belief], is_firm_only: Bool) -> Partial {
-  claim partial.has_size(result, size)
+  claim is_square(result, size)
   claim if are_valid(size, beliefs) {
     every belief in beliefs {
       if belief.is_firm or not is_firm_only {
@@ -150,21 +150,21 @@ fn tabulate(size: Size, beliefs: [Belief], is_firm_only: Bool) -> Partial {
 }
 
 fn agree_among(targets: [List<F64?>], columns: [Int]) -> Bool {
-  proved require partial.has_size(targets, targets.size), are_columns(columns, targets.size)
+  proved require is_square(targets, targets.size), are_columns(columns, targets.size)
 
   filling.agree(among(targets, columns))
 }
 
 fn safely_agree_among(targets: [List<F64?>], columns: [Int]) -> Bool {
-  proved require partial.has_size(targets, targets.size), are_columns(columns, targets.size)
+  proved require is_square(targets, targets.size), are_columns(columns, targets.size)
 
   filling.safely_agree(among(targets, columns))
 }
 
 fn among(targets: [List<F64?>], columns: [Int]) -> Partial {
-  proved require partial.has_size(targets, targets.size), are_columns(columns, targets.size)
+  proved require is_square(targets, targets.size), are_columns(columns, targets.size)
   claim never panics
-  claim partial.has_size(result, columns.size) and every i, row in result {
+  claim is_square(result, columns.size) and every i, row in result {
     every j, target in row { identical(target, targets[columns[i]][columns[j]]) }
   }
 
@@ -172,7 +172,7 @@ fn among(targets: [List<F64?>], columns: [Int]) -> Partial {
 }
 
 fn filled(targets: Partial) -> Matrix {
-  proved require partial.has_size(targets, targets.size)
+  proved require is_square(targets, targets.size)
   claim is_table(result) and is_consistent(result) and partial.keeps(result, targets)
 
   filling.fill(targets) else panic("targets that agree couldn't be filled")

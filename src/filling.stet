@@ -2,7 +2,7 @@
 import ./barrier
 import ./blocks
 import ./consistency { eigenvalue_tolerance, is_consistent }
-import ./matrices { Matrix, is_table }
+import ./matrices { Matrix, is_square, is_table }
 import ./partial { Partial }
 
 // Less slack than this would be lost in the rounding of the targets.
@@ -56,7 +56,7 @@ fn slack_for_block(targets: Partial) -> F64? {
 // contradict one another.
 pub fn fill(targets: Partial) -> Matrix? {
   claim if result is some(table) { is_table(table) and is_consistent(table) }
-  claim if result is some(table) and partial.has_size(targets, targets.size) {
+  claim if result is some(table) and is_square(targets, targets.size) {
     partial.keeps(table, targets)
   }
 

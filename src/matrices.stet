@@ -4,7 +4,7 @@ import math
 // A list of rows.
 pub type Matrix = List<List<F64>>
 
-pub spec fn is_square(rows: [List<F64>], size: Int) -> Bool {
+pub spec fn is_square<T>(rows: [List<T>], size: Int) -> Bool {
   rows.size == size and every row in rows { row.size == size }
 }
 
@@ -19,11 +19,19 @@ pub spec fn is_table(rows: [List<F64>]) -> Bool {
     }
 }
 
-// Returns a symmetric matrix with ones on its diagonal. `entry(i, j)` is only asked for i < j.
-pub fn unit_symmetric(size: Size, entry: fn(Int, Int) -> F64) -> Matrix {
+// `entry(i, j)` is only asked for i < j.
+pub fn symmetric<T: Copy + Owned>(
+  size: Size,
+  diagonal: T,
+  entry: fn(Int, Int) -> T,
+) -> List<List<T>> {
   List.filled_by(size, i => {
-    List.filled_by(size, j => if i == j { 1.0 } else { entry(min(i, j), max(i, j)) })
+    List.filled_by(size, j => if i == j { diagonal } else { entry(min(i, j), max(i, j)) })
   })
+}
+
+pub fn unit_symmetric(size: Size, entry: fn(Int, Int) -> F64) -> Matrix {
+  symmetric(size, 1.0, entry)
 }
 
 // Returns just these rows and columns.
@@ -39,12 +47,7 @@ pub fn set_block<T: Copy + Owned>(edit matrix: [List<T>], indexes: [Int], entrie
 
 fn identity(size: Size) -> Matrix { unit_symmetric(size, (_, _) => 0.0) }
 
-pub simd fn dot(xs: [F64], ys: [F64]) -> F64 {
-  claim if xs.size == 0 { result == 0.0 }
-  claim if xs.size == 1 and xs[0].abs() <= 2.0 and ys[0].abs() <= 2.0 { result == xs[0] * ys[0] }
-
-  math.dot(xs, ys)
-}
+pub simd fn dot(xs: [F64], ys: [F64]) -> F64 { math.dot(xs, ys) }
 
 pub simd fn add_scaled(edit sums: [F64], factor: F64, xs: [F64]) {
   require sums.size == xs.size

@@ -4,13 +4,9 @@ import ./matrices { Matrix, is_square }
 // Square and symmetric, with ones on its diagonal, and none for each blank.
 pub type Partial = List<List<F64?>>
 
-pub spec fn has_size(targets: [List<F64?>], size: Int) -> Bool {
-  targets.size == size and every row in targets { row.size == size }
-}
-
 // The table has each of these targets.
 pub spec fn keeps(table: Matrix, targets: Partial) -> Bool {
-  has_size(targets, targets.size)
+  is_square(targets, targets.size)
     and is_square(table, targets.size)
     and every i in 0..targets.size {
       every j in i + 1..targets.size {
@@ -21,9 +17,7 @@ pub spec fn keeps(table: Matrix, targets: Partial) -> Bool {
 
 // `entry(i, j)` is only asked for i < j.
 pub fn table_of(size: Size, entry: fn(Int, Int) -> F64?) -> Partial {
-  List.filled_by(size, i => {
-    List.filled_by(size, j => if i == j { some(1.0) } else { entry(min(i, j), max(i, j)) })
-  })
+  matrices.symmetric(size, some(1.0), entry)
 }
 
 pub fn from_full(targets: Matrix) -> Partial { table_of(targets.size, (i, j) => targets[i][j]) }

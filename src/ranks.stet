@@ -121,6 +121,9 @@ internal fn Ranking.follow(self, scores: [F64]) -> List<Int> {
   claim is_reordering(result, @size())
 
   var rows = List.filled_by(scores.size, row => row)
+
+  // Sorting by an Int is quicker, but a float's 64 bits only fit in one without their last. Scores
+  // that differ in just that bit then tie, and stay in the order of their rows.
   rows.sort_by_int(row => Int(scores[row].ordered_bits() >> 1))
 
   // No row appears twice, so every row appears, and is given a value.

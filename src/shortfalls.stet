@@ -2,7 +2,6 @@
 import ./beliefs as believing { Belief, are_valid }
 import ./changes { Repair }
 import ./matrices { Matrix, is_square }
-import ./partial { has_size }
 
 // A belief that's missed by no more than this counts as met.
 const allowed_miss = 0.01
@@ -32,7 +31,7 @@ pub data JoinedBeliefs<Row> {
 pub fn find(beliefs: [Belief], targets: Matrix, achieved: [List<F64?>]) -> List<Shortfall> {
   proved require are_valid(targets.size, beliefs),
     is_square(targets, targets.size),
-    has_size(achieved, targets.size)
+    is_square(achieved, targets.size)
   claim lists_shortfalls(result, beliefs, targets, achieved)
 
   named = Set.of(beliefs.map(belief => belief.pair()))
@@ -83,7 +82,7 @@ pub spec fn lists_shortfalls(
 ) -> Bool {
   are_valid(targets.size, beliefs)
     and is_square(targets, targets.size)
-    and has_size(achieved, targets.size)
+    and is_square(achieved, targets.size)
     and (every belief in beliefs { is_met_or_listed(belief, shortfalls, targets, achieved) })
     and (every shortfall in shortfalls { shortfall.is_real(beliefs, targets, achieved) })
     and is_in_order(shortfalls)
@@ -95,7 +94,7 @@ spec fn is_met_or_listed(
   targets: Matrix,
   achieved: [List<F64?>],
 ) -> Bool {
-  require is_square(targets, targets.size), has_size(achieved, targets.size)
+  require is_square(targets, targets.size), is_square(achieved, targets.size)
 
   (first, second) = belief.pair()
   0 <= first < second < targets.size
@@ -109,7 +108,7 @@ spec fn Shortfall.is_real(
   targets: Matrix,
   achieved: [List<F64?>],
 ) -> Bool {
-  require is_square(targets, targets.size), has_size(achieved, targets.size)
+  require is_square(targets, targets.size), is_square(achieved, targets.size)
 
   0 <= @first < @second < targets.size
     and (any belief in beliefs { belief.names(@first, @second) })
