@@ -1,6 +1,6 @@
 import ./src/beliefs { drawn_from, firm, loose, reordered }
+import ./src/digits { Places }
 import ./src/plain
-import ./src/rounding { Places }
 
 const mixed_targets: List<List<F64>> = [[1.0, -0.6, 0.3], [-0.6, 1.0, 0.0], [0.3, 0.0, 1.0]]
 

@@ -9,8 +9,9 @@ import ./partial { Partial }
 // With less slack than this, rounding would stop the give from shrinking far enough.
 const least_slack = 1e-14
 
-// A change that's no larger than this is the search's own doing.
-const repair_noise = 1e-12
+// A belief that the search moves by no more than this always counts as idle. It's far below the
+// limit for a table in nearest.stet, since this search works to twice as many digits.
+const negligible_change = 1e-12
 
 // How far holding some targets may move the rest from the least squares.
 const max_disturbance = 0.0005
@@ -48,7 +49,7 @@ fn needed_changes(targets: Partial, firm: Partial) -> List<Change> {
     else panic("the firm targets left no room for a repair")
 
   // A very slight contradiction can pass for none. Then fewer targets are held.
-  for limit in [max_disturbance, 1e-8, repair_noise] {
+  for limit in [max_disturbance, 1e-8, negligible_change] {
     idle = first.changes.filter(change => is_idle(change, limit))
     if idle.is_empty() { break }
 
@@ -91,7 +92,7 @@ fn is_idle(change: Change, limit: F64) -> Bool {
 // A change that's needed levels off as the slack and the give shrink. Any other shrinks with them,
 // if only as their fourth root.
 fn is_fading(change: Change) -> Bool {
-  change.amount.abs() <= 5.0 * change.drift.abs() + repair_noise
+  change.amount.abs() <= 5.0 * change.drift.abs() + negligible_change
 }
 
 fn are_alike(fewer: [Change], changes: [Change]) -> Bool {

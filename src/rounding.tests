@@ -96,7 +96,7 @@ test "the rounding by hand is no further off than a plain search finds" (
   var rng = random.new(seed)
   unrounded = plain.mixed_targets(size + 2, 1 + rng.below(5), edit rng)
   rounding = Rounding { given: unrounded, unrounded, places }
-  found = rounding.table_of(rounding.by_hand())
+  found = rounding.table_of(weakening.by_hand(rounding))
   expect plain.lowest_eigenvalue(found) > -1.001e-8
   expect plain.largest_gap(found, unrounded)
     <= plain.largest_gap(plain.rounded_by_hand(unrounded, places), unrounded)

@@ -2,10 +2,11 @@
 import ./changes { Repair, Settled, lists_changes }
 import ./conflicts { are_columns }
 import ./consistency { is_consistent }
+import ./digits { Places, has_places }
 import ./matrices { Matrix, is_square, is_table }
 import ./nearest { nearest_consistent }
 import ./refusal { Refusal }
-import ./rounding { Places }
+import ./rounding
 
 // A table that another program computed is often symmetric, with ones on its diagonal, only to
 // within rounding.
@@ -173,7 +174,7 @@ pub spec fn can_round_to(places: Int?) -> Bool {
 // With places, no repaired target has more than that many.
 pub spec fn are_rounded(repairs: [Repair], places: Int?) -> Bool {
   count = places else return true
-  every repair in repairs { rounding.has_places(repair.repaired, count) }
+  every repair in repairs { has_places(repair.repaired, count) }
 }
 
 pub spec fn is_fault_of_places(refusal: Refusal, places: Int?) -> Bool {

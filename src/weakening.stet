@@ -1,35 +1,38 @@
 // Rounds as a planner would by hand: weakens all the repaired targets by one factor, just until
 // their nearest roundings agree. That always works, and sets how far any other rounding may stray.
-part of rounding
+import ./consistency { eigenvalue_tolerance, is_consistent }
+import ./digits { Digits, Rounding }
+import ./matrices { Matrix, dot, with_slack }
 
 // The factor at which a target's rounding falls by a unit, toward 0.
 data Fall { factor: F64, first: Int, second: Int }
 
 fn is_sooner(a: Fall, b: Fall) -> Bool { a.factor > b.factor }
 
-fn Rounding.fall_from(self, first: Int, second: Int, units: Int) -> Fall {
-  factor = (F64(units.abs()) - 0.5) / (@unrounded[first][second].abs() * F64(@scale()))
+fn fall_from(rounding: Rounding, first: Int, second: Int, units: Int) -> Fall {
+  factor =
+    (F64(units.abs()) - 0.5) / (rounding.unrounded[first][second].abs() * F64(rounding.scale()))
   Fall { factor, first, second }
 }
 
 // A table can agree at one factor and not at the next, so this goes through every rounding in turn.
 // Few have to be checked, since the witness against one rules out many of those that follow.
-fn Rounding.by_hand(self) -> Digits {
-  var units = @unrounded.map(row => row.map(target => @nearest_units(target)))
+pub fn by_hand(rounding: Rounding) -> Digits {
+  var units = rounding.unrounded.map(row => row.map(target => rounding.nearest_units(target)))
   var falls = Heap<Fall>(), fall_count = 0
   for i, row in units {
     for j in i + 1..row.size {
-      if row[j] != 0 { falls.push(@fall_from(i, j, row[j]), is_sooner) }
+      if row[j] != 0 { falls.push(fall_from(rounding, i, j, row[j]), is_sooner) }
       fall_count += row[j].abs()
     }
   }
 
-  var witness = Witness { weights: [], variance: 0.0, slack: 1.0 / F64(@scale()) }
+  var witness = Witness { weights: [], variance: 0.0, slack: 1.0 / F64(rounding.scale()) }
   for _ in 0..=fall_count {
     if not (witness.variance < 0.0) {
-      digits: Digits = units.map(row => row.map(count => some(count)))
-      table = @table_of(digits)
-      if is_consistent(table) { return digits }
+      proposed: Digits = units.map(row => row.map(count => some(count)))
+      table = rounding.table_of(proposed)
+      if is_consistent(table) { return proposed }
       witness = Witness.against(table, witness.slack)
     }
 
@@ -37,9 +40,9 @@ fn Rounding.by_hand(self) -> Digits {
     sign = units[first][second].sign()
     units[first][second] -= sign
     witness.variance -= 2.0 * witness.weights[first] * witness.weights[second] * F64(sign)
-      / F64(@scale())
+      / F64(rounding.scale())
     if units[first][second] != 0 {
-      falls.push(@fall_from(first, second, units[first][second]), is_sooner)
+      falls.push(fall_from(rounding, first, second, units[first][second]), is_sooner)
     }
   }
 
