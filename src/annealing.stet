@@ -1,5 +1,5 @@
-// Searches for a table of whole numbers that agrees, and is close to some goals by least squares.
-// The numbers are targets in units of their last place.
+// Searches for digits that agree, and are close to the unrounded repair by least squares. All of
+// its numbers are in units of the last place.
 //
 // It moves one entry at a time by a unit, so as to lower
 //
@@ -8,8 +8,17 @@
 // The *lift* first grows, which pushes the table into agreement, and then fades, which lets it
 // settle back against the edge. Until the table agrees, some *slack* is added to its diagonal.
 import random { Rng }
-import ./consistency { is_consistent_within }
+import ./consistency { eigenvalue_tolerance, is_consistent_within }
+import ./digits { Digits, Rounding }
 import ./matrices { Matrix, with_slack }
+
+// A sweep takes longer in a larger table. So there are this many, divided by the cube of its size.
+const work = 1_000_000_000
+
+// The sweeps in each half of an annealing. A small table is annealed several times.
+const least_sweeps = 15
+const most_sweeps = 100
+const most_annealings = 8
 
 // Over its sweeps, the lift can grow by this factor, and then it fades to this value.
 const lift_range = 1e5
@@ -26,33 +35,77 @@ const heat = 1.5
 
 const max_polishing_sweeps = 20
 
-// An entry can be any whole number from `low` to `high`. If `may_be_goal`, it can also be exactly
-// its goal.
-pub data Cell { goal: F64, low: F64, high: F64, may_be_goal: Bool }
+pub type Freedom = keep_bystanders | move_bystanders
 
-// The entry's next value on the side that `direction` points to.
-fn Cell.next(self, value: F64, direction: F64) -> F64 {
-  whole = if direction > 0.0 { value.floor() + 1.0 } else { value.ceil() - 1.0 }
-  if @may_be_goal and min(value, whole) < @goal < max(value, whole) { @goal } else { whole }
+// Returns what each of a few annealings found. No target in those is over `limit` units from its
+// repair, and no eigenvalue is further below zero than `tolerance`.
+pub fn proposals(rounding: Rounding, limit: F64, freedom: Freedom, tolerance: F64) -> List<Digits> {
+  space = Space.of(rounding, limit, freedom, tolerance)
+  start = rounding.nearest_digits()
+  all_sweeps = work / rounding.given.size.pow(3)
+  sweeps = all_sweeps.clamp(least_sweeps, most_sweeps)
+  seeds = List.filled_by((all_sweeps / (10 * sweeps)).clamp(1, most_annealings), seed => seed)
+  seeds.filter_map(seed => anneal(space, start, sweeps, seed))
 }
 
-// The table's diagonal holds the number of units that make 1. It agrees if no eigenvalue is further
-// below zero than that many times `tolerance`.
-type Search { cells: [List<Cell>], table: Matrix, tolerance: F64, rng: Rng }
+// Brings digits that agree closer, and moves each bystander back toward what was given.
+pub fn polished(rounding: Rounding, start: Digits, limit: F64) -> Digits {
+  space = Space.of(rounding, limit, :move_bystanders, eigenvalue_tolerance)
+  entries: Digits =
+    matrices.symmetric(start.size, none, (i, j) => { space.cells[i][j].entry_at(try start[i][j]) })
+
+  polish(space, entries)
+}
+
+// An entry can be any whole number from `low` to `high`. A bystander's can also be none, which puts
+// it exactly at its goal.
+data Cell { goal: F64, low: F64, high: F64, is_bystander: Bool }
+
+fn Cell.value(self, entry: Int?) -> F64 { entry.map(units => F64(units)) else @goal }
+
+// A bystander that was given as this very number of units needs no digits of its own.
+fn Cell.entry_at(self, units: Int) -> Int? {
+  if @is_bystander and F64(units) == @goal { none } else { units }
+}
+
+// The next entry on the side that `direction` points to. A bystander stops at its goal on the way.
+fn Cell.next(self, entry: Int?, direction: F64) -> Int? {
+  units = entry else {
+    beside = if direction > 0.0 { @goal.floor() + 1.0 } else { @goal.ceil() - 1.0 }
+    return beside.to_int() else panic("a target isn't a number")
+  }
+
+  // Most of a rounding's time is spent near here, and a branch on the direction would slow it.
+  next = units + 2 * Int(direction > 0.0) - 1
+  is_at_goal = @is_bystander and F64(min(units, next)) <= @goal <= F64(max(units, next))
+  if is_at_goal { none } else { next }
+}
+
+// The tables that a search may visit. `scale` is the number of units that make 1.
+type Space { cells: List<List<Cell>>, scale: F64, tolerance: F64 }
+
+fn Space.of(rounding: Rounding, limit: F64, freedom: Freedom, tolerance: F64) -> Space {
+  (size, scale) = (rounding.given.size, F64(rounding.scale()))
+  cells = List.filled_by(size, i => List.filled_by(size, j => {
+    is_bystander = rounding.is_bystander(i, j)
+    goal = scale * if is_bystander { rounding.given[i][j] } else { rounding.unrounded[i][j] }
+    room = if i == j or (is_bystander and freedom is :keep_bystanders) { 0.0 } else { limit }
+    Cell { goal, low: max(goal - room, -scale), high: min(goal + room, scale), is_bystander }
+  }))
+
+  Space { cells, scale, tolerance }
+}
+
+// Its entries are the same on both sides of the diagonal.
+type Search { space: read Space, entries: Digits, rng: Rng }
 
 // Returns none if it finds no table that agrees. The seed only varies the search from one try to
 // the next, so a table's rounding never depends on the caller's random numbers.
-pub fn closest(
-  cells: [List<Cell>],
-  start: Matrix,
-  tolerance: F64,
-  sweeps: Int,
-  seed: Int,
-) -> Matrix? {
-  var search = Search { cells, table: start, tolerance, rng: random.new(seed) }
+fn anneal(space: Space, start: Digits, sweeps: Int, seed: Int) -> Digits? {
+  var search = Search { space, entries: start, rng: random.new(seed) }
   lift = try search.push_into_agreement(sweeps)
 
-  var best = copy search.table, least = search.squares()
+  var best = copy search.entries, least = search.squares()
   for at in 0..sweeps {
     progress = F64(at) / F64(sweeps)
     faded = lift * (last_lift / lift).pow(progress)
@@ -60,18 +113,19 @@ pub fn closest(
       break
     }
 
-    if search.squares() < least { (best, least) = (copy search.table, search.squares()) }
+    squares = search.squares()
+    if squares < least { (best, least) = (copy search.entries, squares) }
   }
 
-  polished(cells, best, tolerance)
+  polish(space, best)
 }
 
 // Brings one entry at a time a unit closer wherever the table still agrees, until none can be.
-pub fn polished(cells: [List<Cell>], start: Matrix, tolerance: F64) -> Matrix {
-  var search = Search { cells, table: start, tolerance, rng: random.new(0) }, best = copy start
+fn polish(space: Space, start: Digits) -> Digits {
+  var search = Search { space, entries: start, rng: random.new(0) }, best = copy start
   for _ in 0..max_polishing_sweeps {
-    if not search.sweep(0.0, 0.0, 0.0) or search.table == best or not search.agrees(0.0) { break }
-    best = copy search.table
+    if not search.sweep(0.0, 0.0, 0.0) or search.entries == best or not search.agrees(0.0) { break }
+    best = copy search.entries
   }
 
   best
@@ -80,7 +134,7 @@ pub fn polished(cells: [List<Cell>], start: Matrix, tolerance: F64) -> Matrix {
 // Returns the lift that it took.
 fn Search.push_into_agreement(edit self, sweeps: Int) -> F64? {
   // No entry is more than half a unit from a table that agrees.
-  var slack = F64(@table.size), lift = 4.0 * (1.0 + @squares()) / F64(@table.size)
+  var slack = F64(@entries.size), lift = 4.0 * (1.0 + @squares()) / F64(@entries.size)
   for _ in 0..sweeps {
     if @agrees(0.0) { return lift }
     for _ in 0..10 {
@@ -95,19 +149,29 @@ fn Search.push_into_agreement(edit self, sweeps: Int) -> F64? {
   none
 }
 
+simd fn Search.values(self) -> Matrix {
+  List.filled_by(@entries.size, i => {
+    (cells, entries) = (@space.cells[i][..], @entries[i][..])
+    List.filled_by(entries.size, j => cells[j].value(entries[j]))
+  })
+}
+
 fn Search.squares(self) -> F64 {
   var sum = 0.0
-  for i, row in @table {
-    for j in 0..i { sum += (row[j] - @cells[i][j].goal).powi(2) }
+  for i, cells in @space.cells {
+    for j, entry in @entries[i][..i] { sum += (cells[j].value(entry) - cells[j].goal).powi(2) }
   }
 
   sum
 }
 
-fn Search.agrees(self, slack: F64) -> Bool {
-  scale = @table[0][0]
-  targets = @table.map(row => row.map(entry => entry / scale))
-  is_consistent_within(targets, slack / scale + @tolerance)
+simd fn Search.agrees(self, slack: F64) -> Bool {
+  var targets = @values()
+  for edit row in targets {
+    for edit target in row { target /= @space.scale }
+  }
+
+  is_consistent_within(targets, slack / @space.scale + @space.tolerance)
 }
 
 // Gives each entry its chances to move, and returns false if the table didn't agree to begin with.
@@ -116,17 +180,20 @@ fn Search.agrees(self, slack: F64) -> Bool {
 // determinant is proportional to it. With `normal`, which is half of the room's gradient, a move in
 // that column can be judged at once, and the inverse only has to be brought up to date afterward.
 simd fn Search.sweep(edit self, slack: F64, lift: F64, warmth: F64) -> Bool {
-  size = @table.size
+  size = @entries.size
   temperature = warmth * lift / F64(size)
-  var inverse =
-    matrices.inverse(with_slack(@table, slack + @tolerance * @table[0][0])) else return false
-  for i in 0..size {
+  raised = with_slack(@values(), slack + @space.tolerance * @space.scale)
+  var inverse = matrices.inverse(raised) else return false
+  for i, cells in @space.cells {
     own = copy inverse[i]
-    var room = 1.0 / own[i], normal = own.map(entry => entry / own[i]), has_moved = false
+    var room = 1.0 / own[i], normal = own.map(weight => weight / own[i]), has_moved = false
     for turn in 0..2 * size {
       j = if turn < size { turn } else { turn - size }
-      (cell, value) = (@cells[i][j], @table[i][j])
-      next = cell.next(value, (cell.goal - value) * room + lift * normal[j])
+      (cell, entry) = (cells[j], @entries[i][j])
+      if cell.low == cell.high { continue }
+      value = cell.value(entry)
+      next_entry = cell.next(entry, (cell.goal - value) * room + lift * normal[j])
+      next = cell.value(next_entry)
       if not (cell.low <= next <= cell.high) { continue }
 
       // Without column i, the inverse's row j would be this much less of `own`.
@@ -137,7 +204,7 @@ simd fn Search.sweep(edit self, slack: F64, lift: F64, warmth: F64) -> Bool {
       if not is_taken(added, lift, next_room / room, temperature, edit @rng) { continue }
 
       add_both(edit normal, -step, inverse[j], step * share, own)
-      (@table[i][j], @table[j][i], room, has_moved) = (next, next, next_room, true)
+      (@entries[i][j], @entries[j][i], room, has_moved) = (next_entry, next_entry, next_room, true)
     }
 
     if not has_moved { continue }

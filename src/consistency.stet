@@ -47,6 +47,6 @@ pub simd fn is_consistent(targets: Matrix) -> Bool {
 
 // The same check, with another tolerance. `is_consistent` adds its own to the diagonal, so only the
 // difference is added here. With the usual tolerance that's 0, and the two agree to the last digit.
-pub fn is_consistent_within(targets: Matrix, tolerance: F64) -> Bool {
+pub fn is_consistent_within(take targets: Matrix, tolerance: F64) -> Bool {
   is_consistent(with_slack(targets, tolerance - eigenvalue_tolerance))
 }

@@ -23,12 +23,15 @@ pub fn closest_that_agrees(rounding: Rounding, limit: F64) -> Digits? {
   nearest = rounding.nearest_digits()
   moves = moves_from(rounding, nearest)
     .filter(move => distance(rounding, move.first, move.second, move.units) <= limit)
-  var choices = Heap.of([Choice { moves: [], cost: 0.0 }], is_cheaper)
+  var choices = Heap.of([Choice { moves: [], cost: 0.0 }], is_cheaper), tried = copy nearest
   for _ in 0..=work / rounding.given.size.pow(2) {
     choice = try choices.pop(is_cheaper)
-    var digits = copy nearest
-    for at in choice.moves { digits[moves[at].first][moves[at].second] = moves[at].units }
-    if is_consistent(rounding.table_of(digits)) { return digits }
+    for at in choice.moves { tried[moves[at].first][moves[at].second] = moves[at].units }
+    if is_consistent(rounding.table_of(tried)) { return tried }
+    for at in choice.moves {
+      Move { first, second, .. } = moves[at]
+      tried[first][second] = nearest[first][second]
+    }
 
     // Adding the next move, with the last one and in its place, reaches every choice just once.
     next = (choice.moves.last() else -1) + 1

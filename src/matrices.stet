@@ -56,8 +56,8 @@ pub simd fn add_scaled(edit sums: [F64], factor: F64, xs: [F64]) {
   for i in 0..sums.size { sums[i] += factor * xs[i] }
 }
 
-pub fn with_slack(matrix: Matrix, slack: F64) -> Matrix {
-  var raised = copy matrix
+pub fn with_slack(take matrix: Matrix, slack: F64) -> Matrix {
+  var raised = matrix
   for i, edit row in raised { row[i] += slack }
   raised
 }

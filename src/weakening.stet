@@ -62,12 +62,12 @@ const power_steps = 20
 fn Witness.against(table: Matrix, last_slack: F64) -> Witness {
   var slack = last_slack
   for _ in 0..max_slack_steps {
-    if not is_consistent(with_slack(table, slack / slack_step)) { break }
+    if not is_consistent(with_slack(copy table, slack / slack_step)) { break }
     slack /= slack_step
   }
 
   for _ in 0..max_slack_steps {
-    if matrices.inverse(with_slack(table, slack + eigenvalue_tolerance)) is some(inverse) {
+    if matrices.inverse(with_slack(copy table, slack + eigenvalue_tolerance)) is some(inverse) {
       var weights =
         copy (inverse.max_by(row => dot(row, row)) else panic("a table with no columns"))
       for _ in 0..power_steps {
@@ -75,7 +75,8 @@ fn Witness.against(table: Matrix, last_slack: F64) -> Witness {
         weights = inverse.map(row => dot(row, weights) / length)
       }
 
-      variance = dot(weights, with_slack(table, eigenvalue_tolerance).map(row => dot(row, weights)))
+      variance =
+        dot(weights, with_slack(copy table, eigenvalue_tolerance).map(row => dot(row, weights)))
       return Witness { weights, variance, slack }
     }
 
