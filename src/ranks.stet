@@ -107,6 +107,12 @@ pub fn Ranking.size(self) -> Size { @order.size }
 // fine.
 internal fn Ranking.is_coarse(self) -> Bool { @largest_tie > 1 and @largest_tie * 10 > @size() }
 
+internal fn fine_among(columns: [Ranking]) -> List<Int> {
+  claim every i in result { 0 <= i < columns.size }
+
+  List.filled_by(columns.size, i => i).filter(i => not columns[i].is_coarse())
+}
+
 // About how far chance moves this column's correlation with one like it. For a rare event, that's 1
 // over the square root of how many rows have it.
 internal fn Ranking.chance(self) -> F64 {
