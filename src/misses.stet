@@ -5,6 +5,9 @@ import ./matrices { Matrix, dot }
 // A target is met if it's missed by no more than this.
 pub const met = 0.01
 
+// Steering and swapping go on until they're this close, so that a target is met with room to spare.
+pub const safely_met = met / 2.0
+
 // Where there's no correlation, no arrangement would do better, so there's no miss.
 pub fn misses_of(achieved: [List<F64?>], targets: Matrix) -> Matrix {
   List.filled_by(targets.size, i => List.filled_by(targets.size, j => {

@@ -3,7 +3,10 @@
 // Between two rare events, chance alone moves a correlation by 0.01 among 100,000 rows. That's just
 // ten rows, but scores that are at the edge of what's possible can't be turned to catch them.
 import random
+import ./arrangements { Arrangement, moved_ranks }
 import ./matrices { Matrix, dot }
+import ./misses { safely_met }
+import ./ranks { Ranking }
 
 // A round tries one swap for each row of each column, up to this many rows. The search ends after
 // this many rounds, or one that leaves over this share of the excess.
@@ -11,11 +14,24 @@ const most_tries = 100_000
 const max_rounds = 20
 const stalled_share = 0.97
 
-pub data Swap { column: Int, first_row: Int, second_row: Int }
+// Returns the arrangement after the swaps, which bring its misses nearer to being safely met.
+pub fn closer(columns: [Ranking], targets: Matrix, start: Arrangement) -> Arrangement {
+  proved require start.is_faithful_to(columns)
+  claim result.is_faithful_to(columns)
+
+  var positions = copy start.positions
+  for swap in find(moved_ranks(columns, positions), start.misses(targets), safely_met) {
+    positions[swap.column].swap(swap.first_row, swap.second_row)
+  }
+
+  Arrangement.of(columns, positions)
+}
+
+data Swap { column: Int, first_row: Int, second_row: Int }
 
 // `ranks` are each column's centered ranks in the order of the rows, and `misses` are how far their
 // correlations are below the targets. Returns swaps that bring those nearer to `allowed_miss`.
-pub fn find(ranks: [List<Int>], take misses: Matrix, allowed_miss: F64) -> List<Swap> {
+fn find(ranks: [List<Int>], take misses: Matrix, allowed_miss: F64) -> List<Swap> {
   // The rows are in random order already, so the choice of tries needs no chance of its own.
   var rng = random.new(0), left = misses, swaps = List<Swap>()
   var values = ranks.map(column => scaled(column))

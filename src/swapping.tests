@@ -1,5 +1,5 @@
 import ./plain
-import ./ranks { Ranking, correlations }
+import ./ranks { correlations }
 
 fn misses_of(columns: [List<Int>], targets: Matrix) -> Matrix {
   achieved = correlations(columns)
