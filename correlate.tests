@@ -1,4 +1,5 @@
 import ./src/beliefs { drawn_from, firm, loose, reordered }
+import ./src/consistency { barely_accepted }
 import ./src/digits { Places }
 import ./src/plain
 
@@ -52,11 +53,7 @@ test "columns keep their values, and the report describes the rows" (
   seed: u32,
 ) {
   var rng = random.new(seed)
-  columns = List.filled_by(column_count, _ => {
-    variety = 1 << rng.below(8)
-    List.filled_by(row_count, _ => rng.below(variety))
-  })
-
+  columns = plain.tied_columns(column_count, row_count, 128, edit rng)
   targets = plain.targets_from(column_count, entries)
   result = joined(columns, targets, seed, :repair)
   expect_faithful(columns, result)
@@ -270,11 +267,7 @@ test "the targets of constant columns make no difference to the rows" (
   seed: u32,
 ) {
   var rng = random.new(seed)
-  columns = List.filled_by(column_count, _ => {
-    variety = 1 << rng.below(4)
-    List.filled_by(row_count, _ => rng.below(variety))
-  })
-
+  columns = plain.tied_columns(column_count, row_count, 8, edit rng)
   is_constant = columns.map(column => column.all(value => value == column[0]))
   targets = repair(plain.targets_from(column_count, entries)).targets
   blanked = plain.table_of(column_count, (i, j) => {
@@ -504,14 +497,6 @@ test "any number of columns can have different types" {
   expect largest_miss(plan) < 0.01
 }
 
-// Each target is given as (first, second, target), and a pair that isn't named is at 0.
-fn table_with(size: Size, targets: [(Int, Int, F64)]) -> List<List<F64>> {
-  plain.table_of(
-    size,
-    (i, j) => targets.first_where(named => (named.0, named.1) == (i, j))?.2 else 0.0,
-  )
-}
-
 fn bits_of(targets: [List<F64>]) -> List<List<u64>> {
   targets.map(row => row.map(target => target.bits()))
 }
@@ -531,28 +516,28 @@ const opposed_three: List<(Int, Int, F64)> = [(0, 1, -0.9), (0, 2, -0.9), (1, 2,
 const opposed_three_repaired: List<(Int, Int, F64)> = [(0, 1, -0.5), (0, 2, -0.5), (1, 2, -0.5)]
 
 test "places shorten the repaired targets, and no others" {
-  given = table_with(5, opposed_three + [(3, 4, 0.12345)])
+  given = plain.zeros_except(5, opposed_three + [(3, 4, 0.12345)])
   expect_repairs(given, each(1, 2, 6), opposed_three_repaired)
 }
 
 test "repaired targets are rounded to their nearest if those agree" {
-  given = table_with(3, [(0, 1, 1.0), (1, 2, 1.0)])
+  given = plain.zeros_except(3, [(0, 1, 1.0), (1, 2, 1.0)])
   expect_repairs(given, 2, [(0, 1, 0.76), (0, 2, 0.16), (1, 2, 0.76)])
 }
 
 test "a target that's rounded back to what was given isn't listed" {
-  given = table_with(3, [(0, 1, 0.9), (0, 2, 0.7), (1, 2, 0.3)])
+  given = plain.zeros_except(3, [(0, 1, 0.9), (0, 2, 0.7), (1, 2, 0.3)])
   expect_repairs(given, 2, [(0, 1, 0.89)])
   expect repair(given).repairs.size == 3
 }
 
 test "a target is rounded the other way if the nearest would contradict" {
-  given = table_with(3, [(0, 1, 0.9), (0, 2, 0.9), (1, 2, 0.6)])
+  given = plain.zeros_except(3, [(0, 1, 0.9), (0, 2, 0.9), (1, 2, 0.6)])
   expect_repairs(given, 3, [(0, 1, 0.895), (0, 2, 0.895), (1, 2, 0.603)])
 }
 
 test "no target is rounded to -0" {
-  expect_repairs(table_with(4, opposed_three + [(0, 3, 0.01)]), 1, [
+  expect_repairs(plain.zeros_except(4, opposed_three + [(0, 3, 0.01)]), 1, [
     (0, 1, -0.5),
     (0, 2, -0.5),
     (0, 3, 0.0),
@@ -561,7 +546,7 @@ test "no target is rounded to -0" {
 }
 
 test "a table that agrees isn't rounded" {
-  expect_repairs(table_with(3, [(0, 1, 0.12345), (1, 2, -0.6789)]), 1, [])
+  expect_repairs(plain.zeros_except(3, [(0, 1, 0.12345), (1, 2, -0.6789)]), 1, [])
 }
 
 // Joins and arranges with places, and then from the table that came back.
@@ -576,7 +561,7 @@ fn expect_same_rows(columns: [List<Int>], given: [List<F64>], places: Int, seed:
 }
 
 test "the rows are those of the rounded table" {
-  given = table_with(3, [(0, 1, -0.8), (0, 2, 0.7)])
+  given = plain.zeros_except(3, [(0, 1, -0.8), (0, 2, 0.7)])
   expect_repairs(given, 5, [(0, 1, -0.76167), (0, 2, 0.66668), (1, 2, -0.02484)])
   expect_same_rows(counting(3, 1000), given, 5, each(0..3))
 }
@@ -599,8 +584,8 @@ test "any table can be joined with places, and gives the rows of the one that's 
 
 test "any other number of places is refused, and the generator is left as it was" {
   given = each(
-    table_with(3, [(0, 1, 1.0), (1, 2, 1.0)]),
-    table_with(3, [(0, 1, 0.12345), (1, 2, -0.6789)]),
+    plain.zeros_except(3, [(0, 1, 1.0), (1, 2, 1.0)]),
+    plain.zeros_except(3, [(0, 1, 0.12345), (1, 2, -0.6789)]),
   )
 
   places = each(0, 7, -1, Int.min_value(), Int.max_value())
@@ -699,11 +684,7 @@ test "beliefs give the rows of their table, and every one that's missed is liste
   seed: u32,
 ) {
   var rng = random.new(seed)
-  columns = List.filled_by(column_count, _ => {
-    variety = 1 << rng.below(8)
-    List.filled_by(row_count, _ => rng.below(variety))
-  })
-
+  columns = plain.tied_columns(column_count, row_count, 128, edit rng)
   named = plain.with_blanks(plain.targets_from(column_count, entries), edit rng)
   beliefs = drawn_from(named, 1 + rng.below(5), edit rng)
   settled = repair_beliefs(column_count, beliefs) catch _ {
@@ -745,22 +726,10 @@ test "a slight contradiction among 200 columns doesn't touch three that have no 
   expect bits_of(settled.targets[200..]) == bits_of(given[200..])
 }
 
-// Strengthens targets that are at the edge for as long as `are_accepted` holds, to the last digit.
-fn barely_accepted(edge: [List<F64>], are_accepted: fn([List<F64>]) -> Bool) -> List<List<F64>> {
-  var accepted = copy edge, step = 1e-7
-  for _ in 0..32 {
-    next = plain.table_of(edge.size, (i, j) => (accepted[i][j] * (1.0 + step)).clamp(-1.0, 1.0))
-    if are_accepted(next) { accepted = next }
-    step /= 2.0
-  }
-
-  accepted
-}
-
 // Well inside the edge, on it, or as far past it as is allowed.
 fn agreeing_group(edit rng: Rng) -> List<List<F64>> {
   mixed = plain.mixed_targets(9, 2 + rng.below(10), edit rng)
-  if rng.below(2) == 0 { mixed } else { barely_accepted(mixed, table => agree(table)) }
+  if rng.below(2) == 0 { mixed } else { barely_accepted(mixed) }
 }
 
 // A plain contradiction, an awkward one, or one whose repair is as slight as noise.
@@ -770,6 +739,18 @@ fn contradicting_group(edit rng: Rng) -> List<List<F64>> {
     1 => plain.awkward_targets(7, u32(rng.below(1 << 32)))
     else => plain.all_pairs(14, (-1.0 - 1.1e-8) / 13.0)
   }
+}
+
+// Returns a table that has these two in it, in any order, and the columns of the second.
+fn shuffled_together(
+  first: [List<F64>],
+  second: [List<F64>],
+  edit rng: Rng,
+) -> (List<List<F64>>, List<Int>) {
+  var is_second = List.filled(first.size, false) + List.filled(second.size, true)
+  rng.shuffle(edit is_second)
+  columns = List.filled_by(is_second.size, i => i).filter(i => is_second[i])
+  (plain.side_by_side(first, second, column => is_second[column]), columns)
 }
 
 fn expect_untouched(settled: Settled, columns: [Int], given: [List<F64>]) {
@@ -783,7 +764,7 @@ test "a separate group that agrees comes back exactly, with or without places" (
 ) {
   var rng = random.new(seed)
   (contradicting, agreeing) = (contradicting_group(edit rng), agreeing_group(edit rng))
-  (given, columns) = plain.side_by_side(contradicting, agreeing, edit rng)
+  (given, columns) = shuffled_together(contradicting, agreeing, edit rng)
   expect_untouched(repair(given), columns, given)
   expect_untouched(repair(given, places), columns, given)
 }
@@ -791,7 +772,7 @@ test "a separate group that agrees comes back exactly, with or without places" (
 test "a separate group that agrees comes back exactly from beliefs too" (seed: u32) {
   var rng = random.new(seed)
   (contradicting, agreeing) = (plain.awkward_targets(4, seed), agreeing_group(edit rng))
-  (given, columns) = plain.side_by_side(contradicting, agreeing, edit rng)
+  (given, columns) = shuffled_together(contradicting, agreeing, edit rng)
   var beliefs = List<Belief>()
   for j in 0..given.size {
     for i in 0..j { beliefs.push(loose(i, j, given[i][j])) }
@@ -839,7 +820,7 @@ fn fan(degrees: [F64], places: Int) -> List<List<F64>> {
 
 fn expect_rounded_within(given: [List<F64>], places: Int, limit: F64) {
   (unrounded, rounded) = (repair(given).targets, repair(given, places).targets)
-  expect plain.lowest_eigenvalue(rounded) > -1.001e-8
+  plain.expect_no_contradiction(rounded)
   expect plain.largest_gap(rounded, unrounded) <= limit
 }
 
@@ -877,7 +858,7 @@ test "no target is over a unit further from its repair than the furthest is by h
 // Returns the repair with places, whose targets with no part have to be as given, and unlisted.
 fn keeping_bystanders(given: [List<F64>], places: Int) -> Settled {
   (unrounded, settled) = (repair(given).targets, repair(given, places))
-  expect plain.lowest_eigenvalue(settled.targets) > -1.001e-8
+  plain.expect_no_contradiction(settled.targets)
   expect settled.repairs.filter(r => unrounded[r.first][r.second] == r.requested) == []
   settled
 }
@@ -919,7 +900,7 @@ test "two pairs of columns with beliefs of 0 between them get exactly 0 for thei
   settled =
     repair_beliefs(4, [loose(0, 1, 0.6), loose(2, 3, -0.5), loose(1, 2, 0.0), loose(0, 3, 0.0)])
   expect settled.repairs.is_empty()
-  expect bits_of(settled.targets) == bits_of(table_with(4, [(0, 1, 0.6), (2, 3, -0.5)]))
+  expect bits_of(settled.targets) == bits_of(plain.zeros_except(4, [(0, 1, 0.6), (2, 3, -0.5)]))
 }
 
 test "a firm 0 inside a group still counts, and a belief outside its ring is left alone" {
@@ -965,21 +946,26 @@ test "strong beliefs about yes-or-no columns are met, with the rows of their tab
   (columns, seed) = (price_and_events(1000), each(1..=3))
   result = believed(columns, [firm(0, 1, 0.69), loose(0, 2, -0.51), loose(1, 2, -0.16)], seed)
   expect result.repairs.is_empty() and result.shortfalls.is_empty()
-  expect result.rows == joined(columns, table_with(3, strong_targets), seed).rows
+  expect result.rows == joined(columns, plain.zeros_except(3, strong_targets), seed).rows
 }
 
 test "a constant column doesn't disturb strong targets for yes-or-no columns" {
   (columns, seed) = (price_and_events(1000) + [List.filled(1000, 7)], each(1..=3))
-  result = joined(columns, table_with(4, strong_targets), seed)
+  result = joined(columns, plain.zeros_except(4, strong_targets), seed)
   for (i, j, _) in strong_targets { expect miss(result, i, j) <= 0.01 }
   expect result.achieved[3].all(correlation => correlation is none)
-  expect joined(columns, table_with(4, strong_targets + [(0, 3, 0.3)]), seed).rows == result.rows
+  expect joined(columns, plain.zeros_except(4, strong_targets + [(0, 3, 0.3)]), seed).rows
+    == result.rows
 }
 
 test "tied values are placed at random even under strong targets" {
   columns = price_and_events(10_000)
   var rng = random.new(each(1..=3))
-  plan = arrange(columns.map(column => Ranking.of(column)), table_with(3, strong_targets), edit rng)
+  plan = arrange(
+    columns.map(column => Ranking.of(column)),
+    plain.zeros_except(3, strong_targets),
+    edit rng,
+  )
   expect largest_miss(plan) <= 0.01
   for tied in [1, 2] {
     for _, rows in plan.rows.group_by(at => columns[tied][at[tied]]) {

@@ -176,7 +176,7 @@ test "any beliefs are either settled or refused for a reason, whatever their ord
 }
 
 fn expect_faithful(beliefs: [Belief], settled: Settled) {
-  expect plain.lowest_eigenvalue(settled.targets) > -1.001e-8
+  plain.expect_no_contradiction(settled.targets)
   changed = beliefs.filter(b => settled.targets[b.first][b.second] != b.target)
   expect not changed.any(belief => belief.is_firm)
   expect settled.repairs.map(r => (r.first, r.second, r.requested))

@@ -1,5 +1,21 @@
 import ./plain
 
+// Strengthens targets that are at the edge by one factor, for as long as they pass the check, to
+// the last digit. Ones that are well inside it only gain a thousandth.
+pub fn barely_accepted(edge: Matrix) -> Matrix {
+  var passing = 1.0, failing = 1.001
+  for _ in 0..60 {
+    middle = (passing + failing) / 2.0
+    if is_consistent(strengthened(edge, middle)) { passing = middle } else { failing = middle }
+  }
+
+  strengthened(edge, passing)
+}
+
+fn strengthened(targets: Matrix, factor: F64) -> Matrix {
+  plain.table_of(targets.size, (i, j) => (factor * targets[i][j]).clamp(-1.0, 1.0))
+}
+
 test "three targets contradict exactly when their determinant is negative" {
   for a in -10..=10 {
     for b in -10..=10 {

@@ -13,7 +13,7 @@ fn ring(targets: [F64]) -> Partial {
 fn filled(targets: Partial) -> Matrix {
   expect agree(targets)
   table = fill(targets) else panic("targets that agree weren't filled")
-  expect plain.lowest_eigenvalue(table) > -1.001e-8
+  plain.expect_no_contradiction(table)
   for i, row in targets {
     for j, target in row { expect target is none or target == table[i][j] }
   }

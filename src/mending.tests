@@ -4,7 +4,7 @@ import ./plain
 
 type Entries = List<(Int, Int, F64)>
 
-fn table_with(size: Size, entries: Entries) -> Partial {
+fn blanks_except(size: Size, entries: Entries) -> Partial {
   var targets = partial.table_of(size, (_, _) => none)
   for (i, j, target) in entries { partial.set(edit targets, i, j, target) }
   targets
@@ -23,7 +23,7 @@ fn filled_repair(targets: Partial, firm: Partial) -> Matrix {
 }
 
 fn mended(size: Size, firm: Entries, loose: Entries) -> Matrix {
-  filled_repair(table_with(size, firm + loose), table_with(size, firm))
+  filled_repair(blanks_except(size, firm + loose), blanks_except(size, firm))
 }
 
 // Takes about a third of the targets from `agreeing`, to be firm, and the rest from `others`.
@@ -50,7 +50,7 @@ test "a repair of nearly every pair matches a plain search too" {
   set_time_limit(120s)
   var rng = random.new(each(0..3))
   drawn = List.filled_by(22, _ => List.filled_by(22, _ => 1.2 * rng.float() - 0.6))
-  var targets = partial.table_of(22, (i, j) => drawn[i][j]), firm = table_with(22, [])
+  var targets = partial.table_of(22, (i, j) => drawn[i][j]), firm = blanks_except(22, [])
   for i in 0..5 {
     partial.set(edit firm, i, i + 5, drawn[i][i + 5])
     partial.set(edit targets, i, i + 10, none)
@@ -97,7 +97,7 @@ test "a tight firm ring with a 1 in it doesn't bend" {
 test "firm targets that only just count as agreeing can be worked around" {
   target = -0.5 - each(1e-15, 1e-14, 1e-12, 1e-10, 8.99e-10) / 2.0
   firm: Entries = [(0, 1, target), (0, 2, target), (1, 2, target), (0, 3, 1.0), (0, 4, 1.0)]
-  expect filling.safely_agree(table_with(7, firm))
+  expect filling.safely_agree(blanks_except(7, firm))
   loose = [5, 6].flat_map(j => [(1, j, -0.9), (2, j, -0.9), (3, j, 1.0), (4, j, 1.0)])
   table = mended(7, firm, loose)
   expect table[1][5].is_near(-0.5, 0.001) and table[5][6].is_near(1.0, 0.01)

@@ -1,4 +1,5 @@
-// Slow versions for the tests to compare with, which share no code with the package.
+// Slow versions for the tests to compare with, and inputs for them to try. Nothing here shares any
+// code with the package.
 import random
 
 // Ranks count from 1, and ties share the mean of theirs.
@@ -79,6 +80,26 @@ pub fn table_of(size: Size, target: fn(Int, Int) -> F64) -> List<List<F64>> {
   })
 }
 
+// Each target is given as (first, second, target), and a pair that isn't named is at 0.
+pub fn zeros_except(size: Size, targets: [(Int, Int, F64)]) -> List<List<F64>> {
+  table_of(size, (i, j) => targets.first_where(named => (named.0, named.1) == (i, j))?.2 else 0.0)
+}
+
+// Each column draws its values from the first 1, 2, 4 and so on up to 128 numbers, but from no more
+// than `most_values`.
+pub fn tied_columns(
+  column_count: Size,
+  row_count: Size,
+  most_values: Int,
+  edit rng: random.Rng,
+) -> List<List<Int>> {
+  varieties = [1, 2, 4, 8, 16, 32, 64, 128].filter(variety => variety <= most_values)
+  List.filled_by(column_count, _ => {
+    variety = varieties[rng.below(varieties.size)]
+    List.filled_by(row_count, _ => rng.below(variety))
+  })
+}
+
 pub fn dot(xs: [F64], ys: [F64]) -> F64 { List.filled_by(xs.size, i => xs[i] * ys[i]).sum() }
 
 // The square root of the sum of the entries' squared differences.
@@ -102,6 +123,11 @@ pub fn largest_gap(a: [List<F64>], b: [List<F64>]) -> F64 {
 
 pub fn lowest_eigenvalue(symmetric: [List<F64>]) -> F64 {
   eigenvalues_and_vectors(symmetric).0.min() else F64.infinity()
+}
+
+// The package allows an eigenvalue of -1e-8, and this leaves a little for the rounding of its own.
+pub fn expect_no_contradiction(targets: [List<F64>]) {
+  expect lowest_eigenvalue(targets) > -1.001e-8
 }
 
 fn without_negative_eigenvalues(symmetric: [List<F64>]) -> List<List<F64>> {
@@ -194,21 +220,19 @@ pub fn repaired(targets: [List<F64?>], firm: [List<F64?>]) -> List<List<F64>>? {
   none
 }
 
-// Returns a table that has these two in it, with 0 between them, and the columns of the second.
+// Returns a table that has these two in it, with 0 between them. `is_second` says which of its
+// columns are the second's.
 pub fn side_by_side(
   first: [List<F64>],
   second: [List<F64>],
-  edit rng: random.Rng,
-) -> (List<List<F64>>, List<Int>) {
-  var sides = List.filled(first.size, 0) + List.filled(second.size, 1)
-  rng.shuffle(edit sides)
+  is_second: fn(Int) -> Bool,
+) -> List<List<F64>> {
+  sides = List.filled_by(first.size + second.size, column => is_second(column))
   places = List.filled_by(sides.size, i => sides[..i].count(side => side == sides[i]))
-  whole = table_of(sides.size, (i, j) => {
+  table_of(sides.size, (i, j) => {
     if sides[i] != sides[j] { return 0.0 }
-    if sides[i] == 0 { first[places[i]][places[j]] } else { second[places[i]][places[j]] }
+    if sides[i] { second[places[i]][places[j]] } else { first[places[i]][places[j]] }
   })
-
-  (whole, List.filled_by(sides.size, i => i).filter(i => sides[i] == 1))
 }
 
 // Weakens the targets by one factor, just until their nearest roundings agree. Each turn goes just

@@ -1,4 +1,5 @@
 import random
+import ./consistency { barely_accepted }
 import ./nearest { nearest_consistent }
 import ./plain
 
@@ -9,7 +10,7 @@ fn shortened(given: Matrix, places: Places) -> Matrix {
 fn expect_close(given: Matrix, places: Places, units: F64) {
   unrounded = nearest_consistent(given)
   rounded = to_places(given, unrounded, places)
-  expect plain.lowest_eigenvalue(rounded) > -1.001e-8
+  plain.expect_no_contradiction(rounded)
   for i, row in rounded {
     for j, target in row {
       expect target == given[i][j] or plain.has_places(target, places)
@@ -97,7 +98,7 @@ test "the rounding by hand is no further off than a plain search finds" (
   unrounded = plain.mixed_targets(size + 2, 1 + rng.below(5), edit rng)
   rounding = Rounding { given: unrounded, unrounded, places }
   found = rounding.table_of(weakening.by_hand(rounding))
-  expect plain.lowest_eigenvalue(found) > -1.001e-8
+  plain.expect_no_contradiction(found)
   expect plain.largest_gap(found, unrounded)
     <= plain.largest_gap(plain.rounded_by_hand(unrounded, places), unrounded)
 }
@@ -162,12 +163,7 @@ test "equal targets are rounded differently if that's closer" {
   expect rounded.sum(row => row.count(target => target == -0.2)) / 2 >= 11
 }
 
-// Puts the first table's columns at the even places, and the second's at the odd ones.
-fn interleaved(even: Matrix, odd: Matrix) -> Matrix {
-  plain.table_of(even.size + odd.size, (i, j) => {
-    if i % 2 != j % 2 { 0.0 } else if i % 2 == 0 { even[i / 2][j / 2] } else { odd[i / 2][j / 2] }
-  })
-}
+fn is_odd(column: Int) -> Bool { column % 2 == 1 }
 
 test "many separate contradictions each get their closest rounding" {
   given =
@@ -184,33 +180,22 @@ test "many separate contradictions each get their closest rounding" {
 // The first is past the edge, but within the tolerance.
 test "a separate group that agrees is left alone, even at the edge" {
   spectator = plain.all_pairs(3, each(-0.500000004, -0.5, 1.0, 0.123456789))
-  expect shortened(interleaved(plain.all_pairs(3, -0.9), spectator), each(1, 6))
-    == interleaved(plain.all_pairs(3, -0.5), spectator)
+  expect shortened(plain.side_by_side(plain.all_pairs(3, -0.9), spectator, is_odd), each(1, 6))
+    == plain.side_by_side(plain.all_pairs(3, -0.5), spectator, is_odd)
 }
 
 test "a contradiction that's as slight as noise doesn't disturb the other targets" {
   var rng = random.new(1)
   spectator = plain.mixed_targets(41, 60, edit rng)
-  expect shortened(interleaved(plain.all_pairs(41, -0.025 - 8e-10), spectator), 3)
-    == interleaved(plain.all_pairs(41, -0.025), spectator)
+  expect shortened(plain.side_by_side(plain.all_pairs(41, -0.025 - 8e-10), spectator, is_odd), 3)
+    == plain.side_by_side(plain.all_pairs(41, -0.025), spectator, is_odd)
 }
 
 // Some of these would fail the check if other columns changed the order in which it adds its terms.
 test "a group that only just passes the check can be rounded beside another" {
   var rng = random.new(each(0..20))
-  mixed = plain.mixed_targets(9, 8, edit rng)
-  var passing = 1.0, failing = 1.001
-  for _ in 0..60 {
-    middle = (passing + failing) / 2.0
-    if is_consistent(plain.table_of(9, (i, j) => middle * mixed[i][j])) {
-      passing = middle
-    } else {
-      failing = middle
-    }
-  }
-
-  edge = plain.table_of(9, (i, j) => passing * mixed[i][j])
-  expect_close(interleaved(plain.all_pairs(9, -0.9), edge), 2, 2.0)
+  edge = barely_accepted(plain.mixed_targets(9, 8, edit rng))
+  expect_close(plain.side_by_side(plain.all_pairs(9, -0.9), edge, is_odd), 2, 2.0)
 }
 
 test "targets that the repair leaves alone come back as given" (
@@ -220,9 +205,10 @@ test "targets that the repair leaves alone come back as given" (
   places: Places,
 ) {
   var rng = random.new(seed)
-  given = interleaved(
+  given = plain.side_by_side(
     plain.targets_from(size, entries),
     plain.mixed_targets(size, 1 + rng.below(9), edit rng),
+    is_odd,
   )
   if is_consistent(given) { return }
   unrounded = nearest_consistent(given)

@@ -15,11 +15,8 @@ test "swaps never add to the excess, whatever the ties" (
 ) {
   var rng = random.new(seed)
   (targets, row_count) = (plain.targets_from(size, entries), rng.below(40))
-  var columns = targets.map(_ => {
-    variety = 1 << rng.below(6)
-    Ranking.of(List.filled_by(row_count, _ => rng.below(variety))).ranks
-  })
-
+  var columns =
+    plain.tied_columns(size, row_count, 32, edit rng).map(column => Ranking.of(column).ranks)
   start = misses_of(columns, targets)
   var before = start.sum(row => excess(row, 0.005))
   for swap in find(columns, start, 0.005) {

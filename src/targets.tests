@@ -160,7 +160,7 @@ test "a repair meets the exact conditions for being the nearest" (
       List.filled_by(size, i => { List.filled_by(size, j => repaired[i][j] - requested[i][j]) })
 
     for i, edit row in change { row[i] = -plain.dot(row, repaired[i]) }
-    expect plain.lowest_eigenvalue(repaired) > -1.001e-8
+    plain.expect_no_contradiction(repaired)
     expect plain.lowest_eigenvalue(change) > -1e-7
     expect change.all(row => repaired.all(column => plain.dot(row, column).abs() < 1e-7))
   }
