@@ -1,36 +1,8 @@
 import ./src/beliefs { drawn_from, firm, loose, reordered }
-import ./src/consistency { barely_accepted }
-import ./src/digits { Places }
 import ./src/plain
-
-const mixed_targets: List<List<F64>> = [[1.0, -0.6, 0.3], [-0.6, 1.0, 0.0], [0.3, 0.0, 1.0]]
-
-fn joined<T: Ordered + Copy>(
-  columns: [List<T>],
-  targets: [List<F64>],
-  seed: Int = 1,
-  on_contradiction: OnContradiction = :refuse,
-) -> Joined<List<T>> {
-  var rng = random.new(seed)
-  join(columns, targets, edit rng, on_contradiction)
-}
-
-// Columns that hold each number below `row_count` once.
-fn counting(column_count: Size, row_count: Size) -> List<List<Int>> {
-  List.filled(column_count, List.filled_by(row_count, row => row))
-}
-
-fn miss<Row>(result: Joined<Row>, i: Int, j: Int) -> F64 {
-  ((result.achieved[i][j] else panic("a constant column")) - result.targets[i][j]).abs()
-}
-
-fn largest_miss<Row>(result: Joined<Row>) -> F64 {
-  var largest = 0.0
-  for i in 0..result.achieved.size {
-    for j in 0..result.achieved.size { largest = max(largest, miss(result, i, j)) }
-  }
-
-  largest
+import ./tests/helpers {
+  RowCount, believed, counting, drawn_column, event, joined, largest_miss, miss, mixed_targets,
+  price_and_events, strong_targets,
 }
 
 fn expect_faithful<T: Ordered + Copy>(columns: [List<T>], result: Joined<List<T>>) {
@@ -43,8 +15,6 @@ fn expect_faithful<T: Ordered + Copy>(columns: [List<T>], result: Joined<List<T>
     }
   }
 }
-
-type RowCount = Int where 0 <= it <= 30
 
 test "columns keep their values, and the report describes the rows" (
   column_count: plain.Width,
@@ -128,11 +98,6 @@ test "a target that ties put out of reach gets the closest that there is" {
   expect plain.agree(result.achieved[0][1], plain.spearman(rare, prices))
 }
 
-// A column that says yes in one row out of `rarity`.
-fn event(row_count: Size, rarity: Int) -> List<Int> {
-  List.filled_by(row_count, row => Int(row % rarity == 0))
-}
-
 // Joins an event, a price and a demand, with the event as column `event_at`. The targets and the
 // result are for event and price, event and demand, and price and demand.
 fn with_event(columns: [List<Int>], wanted: [F64], event_at: Int, seed: Int) -> List<F64> {
@@ -212,17 +177,6 @@ test "an event comes nearly as close to its targets as price and demand leave ro
   (prices, demands) = (result.rows.map(row => row[1]), result.rows.map(row => row[2]))
   least = least_event_miss(prices, demands, 50, result.targets[0][1..])
   expect miss(result, 0, 1).hypot(miss(result, 0, 2)) <= least + 0.05
-}
-
-// The first two kinds are a row apart, on either side of being coarse.
-fn drawn_column(row_count: Size, edit rng: Rng) -> List<Int> {
-  match rng.below(8) {
-    0 => List.filled_by(row_count, row => max(row, row_count / 10 - 1))
-    1 => List.filled_by(row_count, row => min(row, row_count - row_count / 10 - 1))
-    2 => List.filled_by(row_count, row => row % 10)
-    3 | 4 => event(row_count, [1, 2, 5, 20, 100][rng.below(5)])
-    else => List.filled_by(row_count, row => row)
-  }
 }
 
 type ManyColumns = Int where 3 <= it <= 20
@@ -497,125 +451,6 @@ test "any number of columns can have different types" {
   expect largest_miss(plan) < 0.01
 }
 
-fn bits_of(targets: [List<F64>]) -> List<List<u64>> {
-  targets.map(row => row.map(target => target.bits()))
-}
-
-// Just these targets change, to these very numbers, and they're listed.
-fn expect_repairs(given: [List<F64>], places: Int, changes: [(Int, Int, F64)]) {
-  settled = repair(given, places)
-  expect settled.repairs.map(change => (change.first, change.second, change.repaired.bits()))
-    == changes.map(((i, j, target)) => (i, j, target.bits()))
-
-  var wanted = copy given
-  for (i, j, target) in changes { (wanted[i][j], wanted[j][i]) = (target, target) }
-  expect bits_of(settled.targets) == bits_of(wanted)
-}
-
-const opposed_three: List<(Int, Int, F64)> = [(0, 1, -0.9), (0, 2, -0.9), (1, 2, -0.9)]
-const opposed_three_repaired: List<(Int, Int, F64)> = [(0, 1, -0.5), (0, 2, -0.5), (1, 2, -0.5)]
-
-test "places shorten the repaired targets, and no others" {
-  given = plain.zeros_except(5, opposed_three + [(3, 4, 0.12345)])
-  expect_repairs(given, each(1, 2, 6), opposed_three_repaired)
-}
-
-test "repaired targets are rounded to their nearest if those agree" {
-  given = plain.zeros_except(3, [(0, 1, 1.0), (1, 2, 1.0)])
-  expect_repairs(given, 2, [(0, 1, 0.76), (0, 2, 0.16), (1, 2, 0.76)])
-}
-
-test "a target that's rounded back to what was given isn't listed" {
-  given = plain.zeros_except(3, [(0, 1, 0.9), (0, 2, 0.7), (1, 2, 0.3)])
-  expect_repairs(given, 2, [(0, 1, 0.89)])
-  expect repair(given).repairs.size == 3
-}
-
-test "a target is rounded the other way if the nearest would contradict" {
-  given = plain.zeros_except(3, [(0, 1, 0.9), (0, 2, 0.9), (1, 2, 0.6)])
-  expect_repairs(given, 3, [(0, 1, 0.895), (0, 2, 0.895), (1, 2, 0.603)])
-}
-
-test "no target is rounded to -0" {
-  expect_repairs(plain.zeros_except(4, opposed_three + [(0, 3, 0.01)]), 1, [
-    (0, 1, -0.5),
-    (0, 2, -0.5),
-    (0, 3, 0.0),
-    (1, 2, -0.5),
-  ])
-}
-
-test "a table that agrees isn't rounded" {
-  expect_repairs(plain.zeros_except(3, [(0, 1, 0.12345), (1, 2, -0.6789)]), 1, [])
-}
-
-// Joins and arranges with places, and then from the table that came back.
-fn expect_same_rows(columns: [List<Int>], given: [List<F64>], places: Int, seed: Int) {
-  settled = repair(given, places)
-  rankings = columns.map(column => Ranking.of(column))
-  var rngs = [random.new(seed); 4]
-  expect join(columns, given, edit rngs[0], :repair, places)
-    == Joined { ..join(columns, settled.targets, edit rngs[1]), repairs: settled.repairs }
-  expect arrange(rankings, given, edit rngs[2], :repair, places)
-    == Joined { ..arrange(rankings, settled.targets, edit rngs[3]), repairs: settled.repairs }
-}
-
-test "the rows are those of the rounded table" {
-  given = plain.zeros_except(3, [(0, 1, -0.8), (0, 2, 0.7)])
-  expect_repairs(given, 5, [(0, 1, -0.76167), (0, 2, 0.66668), (1, 2, -0.02484)])
-  expect_same_rows(counting(3, 1000), given, 5, each(0..3))
-}
-
-test "any table can be joined with places, and gives the rows of the one that's returned" (
-  column_count: plain.Width,
-  row_count: RowCount,
-  entries: List<plain.Tenths>,
-  places: Places,
-  seed: u32,
-) {
-  for given in [
-    plain.targets_from(column_count, entries),
-    plain.awkward_targets(column_count, seed),
-  ] {
-    expect_same_rows(counting(column_count, row_count), given, places, seed)
-    expect repair(given, places).repairs.all(change => plain.has_places(change.repaired, places))
-  }
-}
-
-test "any other number of places is refused, and the generator is left as it was" {
-  given = each(
-    plain.zeros_except(3, [(0, 1, 1.0), (1, 2, 1.0)]),
-    plain.zeros_except(3, [(0, 1, 0.12345), (1, 2, -0.6789)]),
-  )
-
-  places = each(0, 7, -1, Int.min_value(), Int.max_value())
-  on_contradiction = each(OnContradiction.all)
-  columns = counting(3, 10)
-  rankings = columns.map(column => Ranking.of(column))
-  var rng = random.new(1), fresh = random.new(1)
-  expect repair(given, places) fails :invalid_places(named) and named == places
-  expect join(columns, given, edit rng, on_contradiction, places) fails :invalid_places(_)
-  expect arrange(rankings, given, edit rng, on_contradiction, places) fails :invalid_places(_)
-  expect rng.float() == fresh.float()
-}
-
-test "giving places doesn't ask for a repair" {
-  var rng = random.new(1)
-  expect join(counting(3, 10), plain.all_pairs(3, -0.9), edit rng, places: 2) fails :contradictory([
-    0, 1, 2,
-  ])
-}
-
-fn believed<T: Ordered + Copy>(
-  columns: [List<T>],
-  beliefs: [Belief],
-  seed: Int = 1,
-  on_contradiction: OnContradiction = :refuse,
-) -> JoinedBeliefs<List<T>> {
-  var rng = random.new(seed)
-  join_beliefs(columns, beliefs, edit rng, on_contradiction)
-}
-
 test "two beliefs are met as they were given, and so is the blank between them" {
   (columns, seed) = (counting(3, 1000), each(0..3))
   result = believed(columns, [loose(0, 1, -0.8), loose(2, 0, 0.7)], seed)
@@ -715,169 +550,6 @@ test "beliefs give the rows of their table, and every one that's missed is liste
   expect (plan.targets, plan.repairs, plan.shortfalls) == (settled.targets, settled.repairs, missed)
 }
 
-test "a slight contradiction among 200 columns doesn't touch three that have no link to it" {
-  given = plain.table_of(203, (i, j) => {
-    if j < 200 { (F64(j - i) / 10.0).cos().round_to(9) } else if i < 200 { 0.0 } else { 0.3 }
-  })
-
-  settled = repair(given)
-  expect not settled.repairs.is_empty()
-  expect settled.repairs.filter(change => change.second >= 200) == []
-  expect bits_of(settled.targets[200..]) == bits_of(given[200..])
-}
-
-// Well inside the edge, on it, or as far past it as is allowed.
-fn agreeing_group(edit rng: Rng) -> List<List<F64>> {
-  mixed = plain.mixed_targets(9, 2 + rng.below(10), edit rng)
-  if rng.below(2) == 0 { mixed } else { barely_accepted(mixed) }
-}
-
-// A plain contradiction, an awkward one, or one whose repair is as slight as noise.
-fn contradicting_group(edit rng: Rng) -> List<List<F64>> {
-  match rng.below(3) {
-    0 => plain.all_pairs(3 + rng.below(5), -0.9)
-    1 => plain.awkward_targets(7, u32(rng.below(1 << 32)))
-    else => plain.all_pairs(14, (-1.0 - 1.1e-8) / 13.0)
-  }
-}
-
-// Returns a table that has these two in it, in any order, and the columns of the second.
-fn shuffled_together(
-  first: [List<F64>],
-  second: [List<F64>],
-  edit rng: Rng,
-) -> (List<List<F64>>, List<Int>) {
-  var is_second = List.filled(first.size, false) + List.filled(second.size, true)
-  rng.shuffle(edit is_second)
-  columns = List.filled_by(is_second.size, i => i).filter(i => is_second[i])
-  (plain.side_by_side(first, second, column => is_second[column]), columns)
-}
-
-fn expect_untouched(settled: Settled, columns: [Int], given: [List<F64>]) {
-  expect columns.all(i => bits_of([settled.targets[i]]) == bits_of([given[i]]))
-  expect not settled.repairs.any(change => columns.has(change.first) or columns.has(change.second))
-}
-
-test "a separate group that agrees comes back exactly, with or without places" (
-  places: Places,
-  seed: u32,
-) {
-  var rng = random.new(seed)
-  (contradicting, agreeing) = (contradicting_group(edit rng), agreeing_group(edit rng))
-  (given, columns) = shuffled_together(contradicting, agreeing, edit rng)
-  expect_untouched(repair(given), columns, given)
-  expect_untouched(repair(given, places), columns, given)
-}
-
-test "a separate group that agrees comes back exactly from beliefs too" (seed: u32) {
-  var rng = random.new(seed)
-  (contradicting, agreeing) = (plain.awkward_targets(4, seed), agreeing_group(edit rng))
-  (given, columns) = shuffled_together(contradicting, agreeing, edit rng)
-  var beliefs = List<Belief>()
-  for j in 0..given.size {
-    for i in 0..j { beliefs.push(loose(i, j, given[i][j])) }
-  }
-
-  // Any belief outside the group will do, since a single one can't contradict.
-  outside =
-    beliefs.find_where(belief => not columns.has(belief.first) and not columns.has(belief.second))
-  beliefs[outside else panic("no belief is outside the group")].is_firm = true
-  expect_untouched(repair_beliefs(given.size, beliefs), columns, given)
-}
-
-// The last two columns have the same target with columns 0 and 1 but for its sign, so they're
-// unrelated to the sum of the first 14, which is where the contradiction lies.
-test "a repair that's as slight as noise keeps the linked targets that have no part in it" {
-  link = each(0.1, 0.123, 0.3)
-  given = plain.table_of(16, (i, j) => {
-    if j < 14 {
-      (-1.0 - 1.1e-8) / 13.0
-    } else {
-      [link, -link].get(i) else if i == 14 { 0.3 } else { 0.0 }
-    }
-  })
-
-  settled = repair(given)
-  expect settled.repairs.size == 14 * 13 / 2
-  expect_untouched(settled, [14, 15], given)
-}
-
-// Months that each follow the last, written to four places, but for one pair.
-fn months(size: Size, strength: F64, odd_pair: (Int, Int), odd_target: F64) -> List<List<F64>> {
-  plain.table_of(size, (i, j) => if (i, j) == odd_pair {
-    odd_target
-  } else {
-    strength.powi(j - i).round_to(4)
-  })
-}
-
-fn fan(degrees: [F64], places: Int) -> List<List<F64>> {
-  plain.table_of(
-    degrees.size,
-    (i, j) => (degrees[i] - degrees[j]).to_radians().cos().round_to(places),
-  )
-}
-
-fn expect_rounded_within(given: [List<F64>], places: Int, limit: F64) {
-  (unrounded, rounded) = (repair(given).targets, repair(given, places).targets)
-  plain.expect_no_contradiction(rounded)
-  expect plain.largest_gap(rounded, unrounded) <= limit
-}
-
-test "strong targets that follow one another are rounded near their repair" {
-  expect_rounded_within(months(60, 0.99, (2, 3), 0.22), 2, 0.045)
-}
-
-test "strong targets that are barely repaired are rounded near their repair" {
-  expect_rounded_within(fan([0.0, 9.0, 13.0, 19.0, 27.0, 28.0], 6), 1, 0.2)
-  expect_rounded_within(fan([0.0, 5.0, 6.0, 8.0, 12.0, 15.0, 22.0, 24.0, 28.0, 29.0], 4), 2, 0.03)
-}
-
-type FewColumns = Int where 3 <= it <= 10
-
-test "no target is over a unit further from its repair than the furthest is by hand" (
-  size: FewColumns,
-  places: Places,
-  seed: u32,
-) {
-  set_time_limit(120s)
-  var rng = random.new(seed)
-  strength = 1.0 - 0.05 * rng.float()
-  for given in [
-    plain.targets_from(size, List.filled_by(size * size, _ => rng.between(-10, 10))),
-    plain.awkward_targets(size, seed),
-    months(size, strength, (0, 2), 2.0 * strength * strength - 1.0 - 0.01 * rng.float()),
-    fan(List.filled_by(size, _ => 30.0 * rng.float()), rng.between(6, 7)),
-  ] {
-    unrounded = repair(given).targets
-    by_hand = plain.largest_gap(plain.rounded_by_hand(unrounded, places), unrounded)
-    expect_rounded_within(given, places, by_hand + 0.1.powi(places))
-  }
-}
-
-// Returns the repair with places, whose targets with no part have to be as given, and unlisted.
-fn keeping_bystanders(given: [List<F64>], places: Int) -> Settled {
-  (unrounded, settled) = (repair(given).targets, repair(given, places))
-  plain.expect_no_contradiction(settled.targets)
-  expect settled.repairs.filter(r => unrounded[r.first][r.second] == r.requested) == []
-  settled
-}
-
-test "months that have no part in the contradiction aren't rounded" {
-  expect keeping_bystanders(months(12, 0.95, (1, 3), 0.85), 1).targets[10][11] == 0.95
-  expect keeping_bystanders(months(12, 0.95, (8, 11), 0.94), 1).targets[0][1] == 0.95
-}
-
-// There's room in each of these, as the table that comes back shows.
-test "whichever pair of months contradicts the rest, those with no part are kept" {
-  set_time_limit(120s)
-  (strength, places) = each((0.95, 1), (0.9, 1), (0.99, 2))
-  (first, gap) = (each(0..9), each(2, 3))
-  odd_target = (strength.powi(gap) + each(-1.2, 1.6) * (1.0 - strength)).round_to(3)
-  given = months(12, strength, (first, first + gap), odd_target)
-  _ = keeping_bystanders(given, places)
-}
-
 // With 100 rows each, the events' targets with one another move in steps of 0.01, and by chance.
 test "many rare events don't pull the common columns off their strong targets" {
   set_time_limit(120s)
@@ -896,30 +568,6 @@ test "many rare events don't pull the common columns off their strong targets" {
   }
 }
 
-test "two pairs of columns with beliefs of 0 between them get exactly 0 for their blanks" {
-  settled =
-    repair_beliefs(4, [loose(0, 1, 0.6), loose(2, 3, -0.5), loose(1, 2, 0.0), loose(0, 3, 0.0)])
-  expect settled.repairs.is_empty()
-  expect bits_of(settled.targets) == bits_of(plain.zeros_except(4, [(0, 1, 0.6), (2, 3, -0.5)]))
-}
-
-test "a firm 0 inside a group still counts, and a belief outside its ring is left alone" {
-  Settled { targets, repairs } =
-    repair_beliefs(4, [firm(0, 2, 0.0), loose(0, 1, 0.9), loose(1, 2, 0.9), loose(2, 3, 0.5)])
-  expect repairs.map(change => (change.first, change.second)) == [(0, 1), (1, 2)]
-  expect repairs.all(change => change.repaired.is_near(0.707, 0.001))
-  expect targets[0][2] == 0.0 and targets[2][3] == 0.5
-  expect targets[0][3].is_near(0.0, 0.001) and targets[1][3].is_near(0.354, 0.001)
-}
-
-test "two groups of beliefs that each contradict are repaired apart, and listed together" {
-  opposed = [(0, 4), (2, 4), (1, 3), (1, 5), (3, 5)].map(((i, j)) => loose(i, j, -0.9))
-  Settled { targets, repairs } = repair_beliefs(6, [firm(0, 2, -0.9)] + opposed)
-  expect repairs.map(change => (change.first, change.second, change.repaired.round_to(3)))
-    == [(0, 4, -0.224), (1, 3, -0.5), (1, 5, -0.5), (2, 4, -0.224), (3, 5, -0.5)]
-  expect targets[each(0, 2, 4)][each(1, 3, 5)].bits() == 0.0.bits()
-}
-
 test "a refusal of beliefs about nearly every pair of 70 columns names just the three at fault" {
   set_time_limit(120s)
   at_fault = [10, 20, 30]
@@ -933,14 +581,6 @@ test "a refusal of beliefs about nearly every pair of 70 columns names just the 
 
   expect believed(counting(70, 10), beliefs) fails :contradictory([10, 20, 30])
 }
-
-// A price, and events that come one time in five and one in ten.
-fn price_and_events(row_count: Size) -> List<List<Int>> {
-  counting(1, row_count) + [event(row_count, 5), event(row_count, 10)]
-}
-
-// These are near the most that the ties of those columns allow.
-const strong_targets: List<(Int, Int, F64)> = [(0, 1, 0.69), (0, 2, -0.51), (1, 2, -0.16)]
 
 test "strong beliefs about yes-or-no columns are met, with the rows of their table" {
   (columns, seed) = (price_and_events(1000), each(1..=3))

@@ -1,5 +1,4 @@
 import random
-import ./consistency { barely_accepted }
 import ./nearest { nearest_consistent }
 import ./plain
 
@@ -7,7 +6,7 @@ fn shortened(given: Matrix, places: Places) -> Matrix {
   to_places(given, nearest_consistent(given), places)
 }
 
-fn expect_close(given: Matrix, places: Places, units: F64) {
+pub fn expect_close(given: Matrix, places: Places, units: F64) {
   unrounded = nearest_consistent(given)
   rounded = to_places(given, unrounded, places)
   plain.expect_no_contradiction(rounded)
@@ -161,64 +160,4 @@ test "in a larger table, no one target can be brought a unit closer" {
 test "equal targets are rounded differently if that's closer" {
   rounded = shortened(plain.all_pairs(7, -0.9), 1)
   expect rounded.sum(row => row.count(target => target == -0.2)) / 2 >= 11
-}
-
-fn is_odd(column: Int) -> Bool { column % 2 == 1 }
-
-test "many separate contradictions each get their closest rounding" {
-  given =
-    plain.table_of(60, (i, j) => if i / 3 != j / 3 { 0.0 } else if i % 3 == 0 { 0.9 } else { 0.6 })
-  expect shortened(given, 3) == plain.table_of(60, (i, j) => if i / 3 != j / 3 {
-    0.0
-  } else if i % 3 == 0 {
-    0.895
-  } else {
-    0.603
-  })
-}
-
-// The first is past the edge, but within the tolerance.
-test "a separate group that agrees is left alone, even at the edge" {
-  spectator = plain.all_pairs(3, each(-0.500000004, -0.5, 1.0, 0.123456789))
-  expect shortened(plain.side_by_side(plain.all_pairs(3, -0.9), spectator, is_odd), each(1, 6))
-    == plain.side_by_side(plain.all_pairs(3, -0.5), spectator, is_odd)
-}
-
-test "a contradiction that's as slight as noise doesn't disturb the other targets" {
-  var rng = random.new(1)
-  spectator = plain.mixed_targets(41, 60, edit rng)
-  expect shortened(plain.side_by_side(plain.all_pairs(41, -0.025 - 8e-10), spectator, is_odd), 3)
-    == plain.side_by_side(plain.all_pairs(41, -0.025), spectator, is_odd)
-}
-
-// Some of these would fail the check if other columns changed the order in which it adds its terms.
-test "a group that only just passes the check can be rounded beside another" {
-  var rng = random.new(each(0..20))
-  edge = barely_accepted(plain.mixed_targets(9, 8, edit rng))
-  expect_close(plain.side_by_side(plain.all_pairs(9, -0.9), edge, is_odd), 2, 2.0)
-}
-
-test "targets that the repair leaves alone come back as given" (
-  size: plain.Width,
-  entries: List<plain.Tenths>,
-  seed: u32,
-  places: Places,
-) {
-  var rng = random.new(seed)
-  given = plain.side_by_side(
-    plain.targets_from(size, entries),
-    plain.mixed_targets(size, 1 + rng.below(9), edit rng),
-    is_odd,
-  )
-  if is_consistent(given) { return }
-  unrounded = nearest_consistent(given)
-  for i, row in to_places(given, unrounded, places) {
-    for j, target in row {
-      expect if unrounded[i][j] == given[i][j] {
-        target == given[i][j]
-      } else {
-        plain.has_places(target, places)
-      }
-    }
-  }
 }
