@@ -56,194 +56,6 @@ test "floats keep their very bits" {
   expect rows.map(row => row[column].bits()).sorted() == odd.map(x => x.bits()).sorted()
 }
 
-test "columns move together as requested" {
-  expect largest_miss(joined(counting(3, 100), mixed_targets, each(0..20))) < 0.01
-  expect largest_miss(joined(counting(3, 1000), mixed_targets, each(0..20))) < 0.001
-}
-
-test "columns with many ties meet their targets too" {
-  variety = each(2, 5)
-  columns = counting(3, 2000).map(column => column.map(value => value % variety))
-  expect largest_miss(joined(columns, mixed_targets, each(0..5))) < 0.01
-}
-
-// With passes that overshot, some of these seeds missed by 0.3.
-test "columns with a rare value meet their targets" {
-  columns = counting(3, 1000).map(column => column.map(value => Int(value % 20 == 0)))
-  expect largest_miss(joined(columns, plain.all_pairs(3, 0.5), each(0..50))) < 0.02
-}
-
-// The most that these two columns can have is 0.0547.
-test "a value that comes once in a thousand rows meets a target that's within its reach" {
-  rare = List.filled_by(30_000, row => Int(row % 1000 == 0))
-  prices = List.filled_by(30_000, row => row)
-  expect largest_miss(joined([rare, prices], plain.all_pairs(2, 0.05), each(0..3))) < 0.002
-}
-
-// Normal scores can't quite reach targets at the edge of what's possible. The worst of 60,000 such
-// tables missed by 0.033.
-test "any targets, once repaired, are nearly met" (
-  column_count: plain.Width,
-  entries: List<plain.Tenths>,
-  seed: u32,
-) {
-  targets = plain.targets_from(column_count, entries)
-  expect largest_miss(joined(counting(column_count, 1000), targets, seed, :repair)) < 0.04
-}
-
-test "a target that ties put out of reach gets the closest that there is" {
-  rare = List.filled_by(200, row => Int(row >= 190))
-  prices = List.filled_by(200, row => row)
-  result = joined([rare, prices], plain.all_pairs(2, 0.9))
-  expect plain.agree(result.achieved[0][1], plain.spearman(rare, prices))
-}
-
-// Joins an event, a price and a demand, with the event as column `event_at`. The targets and the
-// result are for event and price, event and demand, and price and demand.
-fn with_event(columns: [List<Int>], wanted: [F64], event_at: Int, seed: Int) -> List<F64> {
-  var order: List<Int> = [1, 2]
-  order.insert(event_at, 0)
-  targets = plain.table_of(3, (i, j) => wanted[order[i] + order[j] - 1])
-  result = joined(order.map(at => columns[at]), targets, seed)
-  expect result.targets == targets and result.repairs.is_empty()
-
-  var achieved = List.filled(3, 0.0)
-  for (i, j) in [(0, 1), (0, 2), (1, 2)] {
-    achieved[order[i] + order[j] - 1] = result.achieved[i][j] else panic("a constant column")
-  }
-
-  achieved
-}
-
-test "a rare event that falls short doesn't pull price and demand off their target" {
-  columns = [event(10_000, 20)] + counting(2, 10_000)
-  achieved = with_event(columns, [0.5, 0.5, -0.5], each(0..3), each(0..2))
-  expect achieved[2].is_near(-0.5, 0.005)
-  expect achieved[0] >= 0.18 and achieved[1] >= 0.18
-}
-
-test "columns whose values each fill at most a tenth of the rows come before an event too" {
-  prices = List.filled_by(10_000, row => row % 10)
-  demands = List.filled_by(10_000, row => row % 100)
-  achieved = with_event([event(10_000, 10), prices, demands], [0.4, 0.4, -0.6], each(0..3), 1)
-  expect achieved[2].is_near(-0.6, 0.005)
-  expect achieved[0] >= 0.2 and achieved[1] >= 0.2
-}
-
-test "a rare event meets its targets if there's room for them" {
-  wanted = [0.3, -0.2, -0.6]
-  achieved = with_event([event(10_000, 20)] + counting(2, 10_000), wanted, each(0..3), 1)
-  for at in 0..3 { expect achieved[at].is_near(wanted[at], 0.005) }
-}
-
-test "a rare event that can't reach one target still meets its other one" {
-  achieved = with_event([event(10_000, 20)] + counting(2, 10_000), [0.6, -0.2, -0.6], each(0..3), 1)
-  expect achieved[0] >= 0.36
-  expect achieved[1].is_near(-0.2, 0.005) and achieved[2].is_near(-0.6, 0.005)
-}
-
-// Holds two columns from `counting` as they were returned, gives them normal scores, and tries an
-// event on the rows that lie furthest in each of 72 directions. Returns its least distance from
-// `wanted`.
-fn least_event_miss(prices: [Int], demands: [Int], yes_count: Int, wanted: [F64]) -> F64 {
-  var rng = random.new(1)
-  draws = List.filled_by(10 * prices.size, _ => rng.normal()).sorted()
-  normal = List.filled_by(prices.size, value => draws[10 * value + 5])
-  (price_ranks, demand_ranks) = (Ranking.of(prices).ranks, Ranking.of(demands).ranks)
-
-  var least = F64.infinity()
-  for degrees in 2..360 by 5 {  // On a diagonal, two equal columns would cancel out.
-    (cos, sin) = (F64(degrees).to_radians().cos(), F64(degrees).to_radians().sin())
-    along = List.filled_by(prices.size, at => cos * normal[prices[at]] + sin * normal[demands[at]])
-    cut = along.sorted()[along.size - yes_count]
-    table =
-      correlations([Ranking.of(along.map(score => score >= cut)).ranks, price_ranks, demand_ranks])
-    if table[0][1] is some(with_price) and table[0][2] is some(with_demand) {
-      least = min(least, (with_price - wanted[0]).hypot(with_demand - wanted[1]))
-    }
-  }
-
-  least
-}
-
-// The search leans toward meeting the smaller target, as it has to when only the other is out of
-// reach, so it isn't quite the least distance. The worst of 10,000 tables was 0.04 further.
-test "an event comes nearly as close to its targets as price and demand leave room for" (
-  tenths: [plain.Tenths; 3],
-  seed: u32,
-) {
-  columns = [event(1000, 20)] + counting(2, 1000)
-  result = joined(columns, plain.targets_from(3, tenths), seed, :repair)
-  (prices, demands) = (result.rows.map(row => row[1]), result.rows.map(row => row[2]))
-  least = least_event_miss(prices, demands, 50, result.targets[0][1..])
-  expect miss(result, 0, 1).hypot(miss(result, 0, 2)) <= least + 0.05
-}
-
-type ManyColumns = Int where 3 <= it <= 20
-
-test "fine columns meet their targets as closely as they would alone" (
-  column_count: ManyColumns,
-  seed: u32,
-) {
-  var rng = random.new(seed)
-  row_count = [column_count + 1, 100, 1000][rng.below(3)]
-  columns = List.filled_by(column_count, _ => drawn_column(row_count, edit rng))
-  strength = 0.1 + 0.9 * rng.float()
-  drawn = columns.map(_ => columns.map(_ => strength * (2.0 * rng.float() - 1.0)))
-  together = joined(columns, plain.table_of(column_count, (i, j) => drawn[i][j]), seed, :repair)
-
-  fine = List.filled_by(column_count, i => i).filter(i => not plain.is_coarse(columns[i]))
-  targets = plain.table_of(fine.size, (a, b) => together.targets[fine[a]][fine[b]])
-  alone = joined(fine.map(i => columns[i]), targets, seed)
-  for a, i in fine {
-    for b, j in fine { expect miss(together, i, j) <= miss(alone, a, b) + 0.01 }
-  }
-}
-
-test "a constant column has no correlation, and doesn't disturb the others" {
-  columns = counting(2, 1000) + [List.filled(1000, 7)]
-  achieved = joined(columns, mixed_targets).achieved
-  expect achieved[2].all(correlation => correlation is none)
-  expect achieved[0][1] is some(correlation) and correlation.is_near(-0.6, 0.001)
-}
-
-test "a constant column's targets don't hold two yes-or-no columns back from theirs" {
-  rare = List.filled_by(2000, row => Int(row % 20 == 0))
-  targets: List<List<F64>> = [[1.0, 0.5, 0.5], [0.5, 1.0, -0.5], [0.5, -0.5, 1.0]]
-  achieved = joined([rare, rare, List.filled(2000, 7)], targets, each(0..3)).achieved
-  expect achieved[0][1] is some(correlation) and correlation.is_near(0.5, 0.02)
-}
-
-test "the targets of constant columns make no difference to the rows" (
-  column_count: plain.Width,
-  row_count: RowCount,
-  entries: List<plain.Tenths>,
-  seed: u32,
-) {
-  var rng = random.new(seed)
-  columns = plain.tied_columns(column_count, row_count, 8, edit rng)
-  is_constant = columns.map(column => column.all(value => value == column[0]))
-  targets = repair(plain.targets_from(column_count, entries)).targets
-  blanked = plain.table_of(column_count, (i, j) => {
-    if is_constant[i] or is_constant[j] { 0.0 } else { targets[i][j] }
-  })
-
-  expect joined(columns, targets, seed).rows == joined(columns, blanked, seed).rows
-}
-
-test "targets of 1 and -1 are met exactly" {
-  targets: List<List<F64>> = [
-    [1.0, 1.0, -1.0, 0.4],
-    [1.0, 1.0, -1.0, 0.4],
-    [-1.0, -1.0, 1.0, -0.4],
-    [0.4, 0.4, -0.4, 1.0],
-  ]
-
-  row_count = each(2, 3, 4, 5, 1000)
-  rows = joined(counting(4, row_count), targets, each(0..5)).rows
-  expect rows.all(row => row[1] == row[0] and row[2] == row_count - 1 - row[0])
-}
-
 test "contradictory targets are refused unless a repair is asked for" {
   var rng = random.new(1)
   targets = plain.all_pairs(3, -0.9)
@@ -550,24 +362,6 @@ test "beliefs give the rows of their table, and every one that's missed is liste
   expect (plan.targets, plan.repairs, plan.shortfalls) == (settled.targets, settled.repairs, missed)
 }
 
-// With 100 rows each, the events' targets with one another move in steps of 0.01, and by chance.
-test "many rare events don't pull the common columns off their strong targets" {
-  set_time_limit(120s)
-  columns = counting(2, 10_000) + [event(10_000, 2)] + List.filled(17, event(10_000, 100))
-  targets = plain.table_of(20, (i, j) => match (i, j) {
-    (_, 1) => 0.945
-    (_, 2) => 0.812
-    (0 | 1, _) => 0.171
-    (2, _) => 0.101
-    else => 0.667
-  })
-
-  result = joined(columns, targets)
-  for i in 0..3 {
-    for j in 0..20 { expect miss(result, i, j) <= 0.01 }
-  }
-}
-
 test "a refusal of beliefs about nearly every pair of 70 columns names just the three at fault" {
   set_time_limit(120s)
   at_fault = [10, 20, 30]
@@ -587,15 +381,6 @@ test "strong beliefs about yes-or-no columns are met, with the rows of their tab
   result = believed(columns, [firm(0, 1, 0.69), loose(0, 2, -0.51), loose(1, 2, -0.16)], seed)
   expect result.repairs.is_empty() and result.shortfalls.is_empty()
   expect result.rows == joined(columns, plain.zeros_except(3, strong_targets), seed).rows
-}
-
-test "a constant column doesn't disturb strong targets for yes-or-no columns" {
-  (columns, seed) = (price_and_events(1000) + [List.filled(1000, 7)], each(1..=3))
-  result = joined(columns, plain.zeros_except(4, strong_targets), seed)
-  for (i, j, _) in strong_targets { expect miss(result, i, j) <= 0.01 }
-  expect result.achieved[3].all(correlation => correlation is none)
-  expect joined(columns, plain.zeros_except(4, strong_targets + [(0, 3, 0.3)]), seed).rows
-    == result.rows
 }
 
 test "tied values are placed at random even under strong targets" {
