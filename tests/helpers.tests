@@ -1,5 +1,5 @@
 // Columns, targets and ways to join them, for the tests of the package's calls.
-import correlate { Belief, Joined, JoinedBeliefs, OnContradiction }
+import correlate { Joined, OnContradiction }
 import random { Rng }
 
 pub type RowCount = Int where 0 <= it <= 30
@@ -43,16 +43,6 @@ pub fn joined<T: Ordered + Copy>(
 ) -> Joined<List<T>> {
   var rng = random.new(seed)
   correlate.join(columns, targets, edit rng, on_contradiction)
-}
-
-pub fn believed<T: Ordered + Copy>(
-  columns: [List<T>],
-  beliefs: [Belief],
-  seed: Int = 1,
-  on_contradiction: OnContradiction = :refuse,
-) -> JoinedBeliefs<List<T>> {
-  var rng = random.new(seed)
-  correlate.join_beliefs(columns, beliefs, edit rng, on_contradiction)
 }
 
 pub fn miss<Row>(result: Joined<Row>, i: Int, j: Int) -> F64 {
