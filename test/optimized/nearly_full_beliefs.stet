@@ -35,13 +35,13 @@ fn expect_near(settled: Settled, i: Int, j: Int, wanted: F64) {
   if not found.is_near(wanted, 0.001) { panic("columns {i} and {j} got {found} for {wanted}") }
 }
 
-fn check_one_blank() {
+fn check_one_blank_is_filled() {
   settled = repaired(every_pair((_, _) => 0.3).filter(belief => belief.first != 68))
   expect_near(settled, 68, 69, 0.290)
   if not settled.repairs.is_empty() { panic("a blank caused a repair") }
 }
 
-fn check_one_firm() {
+fn check_one_firm_belief_is_kept() {
   var beliefs = every_pair((i, j) => if j > 2 { 0.3 } else if i == 0 { 0.9 } else { -0.9 })
   beliefs[0].is_firm = true
   settled = repaired(beliefs)
@@ -52,7 +52,7 @@ fn check_one_firm() {
 }
 
 // Plain contradictions, slight ones, ones that take many columns, and tables at the edge.
-fn drawn_table(kind: Int, edit rng: Rng) -> List<Belief> {
+fn drawn_beliefs(kind: Int, edit rng: Rng) -> List<Belief> {
   angles = List.filled_by(size, _ => 6.0 * rng.float())
   drawn = List.filled_by(size, _ => List.filled_by(size, _ => 2.0 * rng.float() - 1.0))
   every_pair((i, j) => match kind {
@@ -66,9 +66,9 @@ fn drawn_table(kind: Int, edit rng: Rng) -> List<Belief> {
 }
 
 // Ten pairs in a chain are blank, and the ten between them are firm, at 1 or as they were drawn.
-fn check_drawn(kind: Int, are_twins: Bool) {
+fn check_repair_and_refusal_are_quick(kind: Int, are_twins: Bool) {
   var rng = random.new(kind)
-  beliefs = drawn_table(kind, edit rng).filter_map(belief => {
+  beliefs = drawn_beliefs(kind, edit rng).filter_map(belief => {
     if belief.second != belief.first + 1 or belief.first >= 20 { return belief }
     if belief.first % 2 == 1 { return none }
     Belief { ..belief, target: if are_twins { 1.0 } else { belief.target }, is_firm: true }
@@ -91,8 +91,8 @@ fn check_drawn(kind: Int, are_twins: Bool) {
 }
 
 fn main() {
-  for kind in 0..6 { check_drawn(kind, false) }
-  for kind in [1, 4] { check_drawn(kind, true) }
-  check_one_blank()
-  check_one_firm()
+  for kind in 0..6 { check_repair_and_refusal_are_quick(kind, false) }
+  for kind in [1, 4] { check_repair_and_refusal_are_quick(kind, true) }
+  check_one_blank_is_filled()
+  check_one_firm_belief_is_kept()
 }

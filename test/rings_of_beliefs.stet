@@ -14,7 +14,7 @@ fn twisted_band(target: F64) -> List<Belief> {
 }
 
 // The least squares spread the twist evenly, and leave the blanks no choice.
-fn check_repair() {
+fn check_twist_is_spread_evenly() {
   var rng = random.new(1)
   columns = List.filled(size, List.filled_by(2000, row => row))
   joined = correlate.join_beliefs(columns, twisted_band(1.0), edit rng, :repair)
@@ -29,7 +29,7 @@ fn check_repair() {
 }
 
 // The shortest way round the circle takes 17 columns.
-fn check_refusal() {
+fn check_shortest_ring_is_named() {
   firm = twisted_band(1.0).map(belief => Belief { ..belief, is_firm: true })
   _ = correlate.repair_beliefs(size, firm) catch e {
     if e is :contradictory(columns) and columns.size == 17 { return }
@@ -40,7 +40,7 @@ fn check_refusal() {
 }
 
 // One triangle contradicts, and shares rings with all the other beliefs, which are weak.
-fn check_bystanders() {
+fn check_bystanders_are_kept() {
   beliefs = twisted_band(0.1).map(belief => {
     is_in_triangle = belief.first < 3 and belief.second < 3
     if is_in_triangle {
@@ -62,7 +62,7 @@ fn check_bystanders() {
 }
 
 fn main() {
-  check_repair()
-  check_refusal()
-  check_bystanders()
+  check_twist_is_spread_evenly()
+  check_shortest_ring_is_named()
+  check_bystanders_are_kept()
 }

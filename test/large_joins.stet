@@ -7,7 +7,7 @@ fn all_pairs(size: Size, target: F64) -> List<List<F64>> {
 }
 
 // Column 0 has only ten different values, so its correlations move in coarser steps.
-fn check(
+fn check_values_and_targets(
   column_count: Size,
   row_count: Size,
   target: F64,
@@ -32,8 +32,8 @@ fn check(
   }
 }
 
-// The event can't reach its targets, so this takes every stage of the search.
-fn check_rare_event(row_count: Size) {
+// The event can't reach its targets, so the fine columns have to be held.
+fn check_fine_columns_come_first(row_count: Size) {
   counting = List.filled_by(row_count, row => row)
   columns = [counting.map(row => Int(row % 20 == 0)), counting, counting]
   targets: List<List<F64>> = [[1.0, 0.5, 0.5], [0.5, 1.0, -0.5], [0.5, -0.5, 1.0]]
@@ -50,10 +50,10 @@ fn check_rare_event(row_count: Size) {
 
 fn main() {
   // This many rows take the sums of ranks past what a float holds exactly.
-  check(3, 1_000_000, 0.6, 0.0005, 0.0005)
-  check_rare_event(1_000_000)
-  check(100, 2000, 0.4, 0.001, 0.002)
+  check_values_and_targets(3, 1_000_000, 0.6, 0.0005, 0.0005)
+  check_fine_columns_come_first(1_000_000)
+  check_values_and_targets(100, 2000, 0.4, 0.001, 0.002)
 
   // Every one of these targets needs repair.
-  check(100, 2000, -0.5, 0.02, 0.02)
+  check_values_and_targets(100, 2000, -0.5, 0.02, 0.02)
 }

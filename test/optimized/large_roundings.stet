@@ -3,7 +3,7 @@ import correlate
 import random
 
 // The first `drawn_count` columns contradict one another. The rest are a chain that has no part.
-fn check(size: Size, drawn_count: Size, places: Int, allowed_units: F64) {
+fn check_drawn_targets_stay_close(size: Size, drawn_count: Size, places: Int, allowed_units: F64) {
   var rng = random.new(1)
   var given = List.filled_by(size, i => List.filled_by(size, j => F64(Int(i == j))))
   for j in 1..size {
@@ -34,7 +34,7 @@ fn check(size: Size, drawn_count: Size, places: Int, allowed_units: F64) {
 }
 
 // Strong targets leave little room, and some of these have no part, so this takes every search.
-fn check_months(size: Size) {
+fn check_months_stay_close(size: Size) {
   given = List.filled_by(size, i => List.filled_by(size, j => {
     if (min(i, j), max(i, j)) == (2, 3) { 0.22 } else { 0.99.powi((j - i).abs()).round_to(4) }
   }))
@@ -50,7 +50,7 @@ fn check_months(size: Size) {
 }
 
 fn main() {
-  check_months(300)
-  for places in 1..=6 { check(100, 90, places, 3.0) }
-  check(300, 290, 2, 5.0)
+  check_months_stay_close(300)
+  for places in 1..=6 { check_drawn_targets_stay_close(100, 90, places, 3.0) }
+  check_drawn_targets_stay_close(300, 290, 2, 5.0)
 }
