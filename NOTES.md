@@ -20,7 +20,8 @@
 - No columns, empty columns and constant columns are accepted. A constant column's targets are checked and repaired with the rest, but have no other effect on the rows.
 - 0.0 and -0.0 tie, and each keeps its sign. Infinities are ordinary values.
 - The scores needn't be Iman and Conover's shuffled normal quantiles. They're normal draws, corrected over several passes, so the rows won't match another program's. Where there's a coarse column, some values may then be swapped within their columns, to make up a miss of up to 0.03, or one that chance could have caused.
-- A target that involves a coarse column is never dropped, and none of those comes before another.
+- Targets that involve a coarse column are approached as closely as the fine columns leave room for. None is dropped, and none comes before another.
+- If a pair of fine columns would miss by more than 0.005 beside coarse ones, the fine ones are joined alone first. They only give up more than that, to 0.01 at most, if every target is then met.
 
 **Refusals**
 - Targets contradict when their table has an eigenvalue below -1e-8. So 1, -1, and -0.5 among three columns are all allowed. Beliefs contradict when every way of filling the blanks has an eigenvalue below about that. Firm ones have to come within 9e-10, which leaves a repair some room to work around them.

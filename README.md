@@ -1,56 +1,58 @@
 # correlate
 
-Rearranges independently drawn columns so that they rise and fall together as requested, while every column keeps exactly the values it had. It uses the Iman-Conover method: it builds correlated normal scores, and reorders each column to follow their ranks.
+You have plausible samples of price, demand and cost, but you drew each by itself, so they don't move together as the real ones do. This Stet package rearranges such columns until they have the rank (Spearman) correlations that you ask for. Every column keeps exactly the values it had. It uses the Iman-Conover method, which builds correlated normal scores and reorders each column to follow them.
 
-Add it to a Stet project with `stet add PATH/TO/THIS/FOLDER local/correlate`.
+## Joining columns
+Add the package to your project with `stet add PATH/TO/THIS/FOLDER local/correlate`. Then give `join` your columns, a table of targets and a random generator.
 
 ```stet
 import local/correlate
 import random
 
 fn main() {
-  prices = [9.5, 12.0, 10.0, 14.5, 11.0, 13.0, 8.0, 15.0]
-  demands = [310, 280, 450, 390, 280, 520, 340, 410]
   var rng = random.new(1)
+  prices = List.filled_by(1000, _ => rng.between(80, 160))
+  demands = List.filled_by(1000, _ => rng.between(200, 600))
+  costs = List.filled_by(1000, _ => rng.between(30, 70))
 
-  joined = correlate.join_pair(prices, demands, -0.7, edit rng)
-  for (price, demand) in joined.rows { Console.print("{price} {demand}") }
-  if joined.achieved[0][1] is some(achieved) { Console.print("achieved {achieved.to_fixed(2)}") }
+  // Demand falls as the price rises, and the price rises with the cost.
+  targets: List<List<F64>> = [
+    [1.0, -0.7, 0.5],
+    [-0.7, 1.0, -0.3],
+    [0.5, -0.3, 1.0],
+  ]
+
+  joined = correlate.join([prices, demands, costs], targets, edit rng)
+  for row in joined.rows[..3] { Console.print("price {row[0]}, demand {row[1]}, cost {row[2]}") }
+  for (i, j) in [(0, 1), (0, 2), (1, 2)] {
+    if joined.achieved[i][j] is some(achieved) {
+      Console.print("columns {i} and {j} achieved {achieved.to_fixed(2)}")
+    }
+  }
 }
 ```
-
-| Call | What it does |
-|-|-|
-| `join_pair(first, second, target, edit rng)` | Joins two columns, of any two ordered types, into pairs. |
-| `join(columns, targets, edit rng)` | Joins any number of columns of one type. Each row is a list. |
-| `arrange(rankings, targets, edit rng)` | Joins any number of columns of different types, each given as `Ranking.of(values)`. Each row lists the positions of its values. demo/main.stet builds records from them. |
-| `repair(targets)` | Returns the nearest `targets` that agree, and the `repairs`, without joining anything. |
-| `join_beliefs(columns, beliefs, edit rng)`, `arrange_beliefs(rankings, beliefs, edit rng)`, `repair_beliefs(column_count, beliefs)` | The last three, from a list of beliefs in place of a table. |
-
-Values that tie are placed among their rows at random, with every order equally likely. So you can rank customers by their tier, and use `arrange`'s positions to look up whole customers: within a tier, the order of your list has no bearing on the rows.
-
-`targets[i][j]` is the rank (Spearman) correlation wanted between columns i and j, so the table is symmetric, with ones on its diagonal. A join returns:
-
-- `rows`, in random order.
-- `achieved[i][j]`, measured from those rows with ties sharing their ranks. It's none if either column has fewer than two different values.
-- `targets`, as they were aimed for, and `repairs`, which lists each one that was changed.
-
-## Targets that contradict one another
-Three columns can't each have a correlation of -0.9 with the other two. `join` and `arrange` fail with `:contradictory(columns)`, which names a set of columns at fault. Pass `:repair` to use the nearest targets that agree, by least squares:
-
-```stet
-columns: List<List<Int>> = [[1, 2, 3, 4, 5], [10, 20, 30, 40, 50], [7, 7, 8, 9, 9]]
-targets: List<List<F64>> = [[1.0, -0.9, -0.9], [-0.9, 1.0, -0.9], [-0.9, -0.9, 1.0]]
-repaired = correlate.join(columns, targets, edit rng, :repair)
-for change in repaired.repairs { Console.print("{change}") }  // Each -0.9 becomes about -0.5.
+```text
+price 86, demand 574, cost 42
+price 150, demand 271, cost 53
+price 107, demand 565, cost 53
+columns 0 and 1 achieved -0.70
+columns 0 and 2 achieved 0.50
+columns 1 and 2 achieved -0.30
 ```
 
-A group of columns that agrees, and has 0 with every other column, comes back exactly as you gave it, with or without places.
+`targets[i][j]` is the correlation that you want between columns i and j, so the table is symmetric and has ones on its diagonal. The result has four parts:
 
-Columns of unequal length, a NaN and a malformed table are always refused. src/refusal.stet lists the cases.
+- `rows` holds the joined rows, in random order. Values that tie are placed among their rows at random.
+- `achieved[i][j]` is measured from those rows, with ties sharing their ranks. It's none if either column has fewer than two different values.
+- `targets` is the table that was used.
+- `repairs` lists each target that was changed, with what you asked for and what was used.
 
-### Repairs in a few decimal places
-Give `places`, from 1 to 6, to `join`, `arrange` or `repair`, and the repaired targets are ready for a report. They're the very ones that are used, so giving the returned table with the same random numbers gives the same rows.
+The call always fails if the columns' lengths differ, a value is a NaN, or the table is malformed or has a target outside -1 to 1. src/refusal.stet lists every reason.
+
+`join` needs columns of one type. For two of different types, `join_pair(first, second, target, edit rng)` returns pairs. For more, give `arrange` a `Ranking.of(values)` for each column, and each row will hold positions in your lists. demo/main.stet builds records that way.
+
+## Targets that contradict one another
+Some targets can't all hold. If one column closely follows two others, those two can't be nearly unrelated. A join refuses such a table and names the columns at fault, unless you pass `:repair`. It then uses the nearest targets that agree, by least squares.
 
 ```stet
 import local/correlate
@@ -61,29 +63,31 @@ fn main() {
   columns = List.filled_by(3, _ => List.filled_by(1000, _ => rng.normal()))
   targets: List<List<F64>> = [[1.0, 0.9, 0.7], [0.9, 1.0, 0.3], [0.7, 0.3, 1.0]]
 
-  joined = correlate.join(columns, targets, edit rng, :repair, places: 2)
-  for change in joined.repairs { Console.print("{change}") }  // Just 0.9 changes, to 0.89.
-  Console.print("{correlate.repair(targets, places: 2).targets[0]}")  // [1, 0.89, 0.7]
+  _ = correlate.join(columns, targets, edit rng) catch e { Console.print("Refused: {e}") }
+
+  joined = correlate.join(columns, targets, edit rng, :repair)
+  for change in joined.repairs {
+    Console.print("{change.requested} became {change.repaired.to_fixed(4)}")
+  }
+
+  rounded = correlate.join(columns, targets, edit rng, :repair, places: 2)
+  for change in rounded.repairs { Console.print("With 2 places, {change}") }
 }
 ```
+```text
+Refused: the targets among columns [0, 1, 2] contradict one another
+0.9 became 0.8946
+0.7 became 0.6966
+0.3 became 0.3025
+With 2 places, the target for columns 0 and 1 was changed from 0.9 to 0.89
+```
 
-- Each target that the repair changes has at most that many places. It's the number that you'd get by typing its digits, and is never -0. One that ends up as you gave it isn't listed.
-- No target ends further from the unrounded repair than the furthest would *by hand*, plus 1 in the last place. By hand, you'd weaken all of that table's targets by one factor, just until their nearest roundings agree.
-- A table that needs no repair comes back as you gave it, and so do targets with no part in the contradiction. But closeness comes first. If the search finds no rounding around those within that bound, some of them are changed too, and listed. There may be none, as when they tie a repaired target to 0.76068985. The search can also miss one that's there, which is likelier with many columns, strong targets and few places.
-- Any other number of places is refused with `:invalid_places(places)`, even if nothing needs repairing.
+Targets that have no part in the contradiction come back as you gave them. `repair(targets)` makes the same repair without joining anything.
 
-The targets still have to agree, so one isn't always rounded to its nearest, and equal ones may be rounded differently. Up to about five columns, you usually get the closest rounding within the bound, by least squares. The furthest target moves by about this much, in units of the last place:
+To get repairs that are ready for a report, give `places` to `join`, `arrange` or `repair`. It has to be from 1 to 6, even if nothing needs repairing, and it doesn't itself ask for a repair. Each target that changes is then a number that you could type with that many decimal places, and that very number is used.
 
-| Columns | Unrelated targets | Columns that follow one or two others, or each follow the last closely | Time that rounding adds |
-|-|-|-|-|
-| 20 | 1 | up to 3 | 0.1 seconds |
-| 100 | 2 | up to 5 | up to 1 second |
-| 300 | 2 to 4 | up to 10 | 2 to 8 seconds |
-
-So a single place can lose most of a large table's correlations, and only the list of repairs shows it.
-
-## Beliefs
-If you only have an opinion on some pairs, give a list of beliefs, in any order. A pair that you don't name is *blank*. Mark a belief as *firm* if a repair mustn't change it.
+## Beliefs about some pairs
+If you only have an opinion on some pairs, give a list of beliefs in place of the table. A pair that you don't name is *blank*, and a *firm* belief is one that no repair may change.
 
 ```stet
 import local/correlate { Belief }
@@ -99,98 +103,75 @@ fn main() {
   ]
 
   joined = correlate.join_beliefs(columns, beliefs, edit rng, :repair)
-  Console.print(joined.targets[demand][cost].to_fixed(2))  // The blank is filled with -0.56.
-  for change in joined.repairs { Console.print("{change}") }
-  for shortfall in joined.shortfalls { Console.print("{shortfall}") }
+  Console.print("The blank was filled with {joined.targets[demand][cost].to_fixed(2)}")
+  Console.print("{joined.repairs.size} repairs and {joined.shortfalls.size} shortfalls")
 }
 ```
+```text
+The blank was filled with -0.56
+0 repairs and 0 shortfalls
+```
 
-- **Contradictions.** Beliefs only contradict if no way of filling the blanks gives a table that agrees. Without `:repair`, they're refused with `:contradictory(columns)`. If the firm ones contradict on their own, they're refused either way, and the columns are at fault by their firm beliefs alone.
-- **Repairs** change only beliefs that aren't firm, as little as they can by least squares, to within 0.001. Those with no part in the contradiction come back exactly.
-- **Blanks** are then filled so as to assume the least, with the table that has the greatest determinant, to within 0.001. So targets multiply along a lone chain, and columns that no chain links get 0. At the edge of what's possible, they get the limit as all the beliefs weaken together, to within 0.01.
-- **`targets`** is the full table, and the rows are those that it gives with the same random numbers. Beliefs that name every pair, with none firm, are treated as that table is.
-- **`shortfalls`** lists each belief, firm or not, that the rows miss by more than 0.01, or that has a constant column. Each has its columns `first` and `second`, the `target` that was used, and what was `achieved`.
-- A belief is refused with `:invalid_belief(at, flaw)` if it names a column that isn't there, a column with itself or a pair already named, or if its target isn't a number from -1 to 1. `at` is its place in the list.
+- Beliefs contradict only if no way of filling the blanks would agree. A repair changes those that aren't firm as little as it can, to within 0.001, and leaves alone any that have no part. Firm beliefs that contradict on their own are always refused.
+- Blanks are filled so as to assume the least, with the table that has the greatest determinant, to within 0.001. So targets multiply along a chain, and unlinked columns get 0. At the edge of what's possible, blanks get their limit as all the beliefs weaken together, to within 0.01.
+- `shortfalls` lists each belief that the rows miss by more than 0.01, or that has a constant column.
+- A belief is refused if it names a missing column, a column with itself or a pair that's already named, or if its target isn't from -1 to 1. The refusal says which belief, and why.
 
-A repair can miss its 0.001 if the firm beliefs are themselves exactly at the edge, in rings that hold one another so tightly that their fifteenth digits decide the answer. The worst seen, in 16,000 repairs that were drawn to be hard, was uncertain by 0.01 or more. Its targets still agreed, and kept the firm beliefs.
+`arrange_beliefs` and `repair_beliefs(column_count, beliefs)` are the matching forms of `arrange` and `repair`. Beliefs that name every pair, with none firm, are treated just as that table is.
 
-Fifty columns with 150 beliefs take about 0.2 seconds to fill, up to 2 to repair, and up to 4 to refuse. A belief that's in no ring costs almost nothing, so a chain of 1,000 columns takes 0.2 seconds too.
+## Limits
+### How close the rows come
+A miss is neither a failure nor a repair, so look at `achieved`. With a thousand rows and no ties, most targets are met to within 0.001. Whatever the ties, 100,000 rows meet any targets that normal scores can, to within 0.01, if no repeated value is rarer than one in a hundred. Expect a larger miss in these cases:
 
-A list that names nearly every pair is also quick. Seventy columns with up to ten blanks and ten firm beliefs take under a second to fill or refuse, and 1 to 3 to repair. If the firm beliefs are exactly at the edge, as a firm 1 is, a repair takes 2 to 4 seconds, and now and then needs a second search. The worst seen, in 160 lists that were drawn to be hard, took 12 seconds.
-
-Between those, the time grows as the cube of the number of beliefs that share rings: 600 among 200 columns take 15 to 40 seconds.
-
-## How close it gets
-It corrects its aim over up to 30 passes, and keeps the closest by least squares. With a thousand rows and no ties, most targets are met to within 0.001.
-
-With enough rows, any targets that normal scores can meet are met to within 0.01, whatever the ties. 100,000 rows are enough if no repeated value is rarer than one in a hundred. Strong targets for yes-or-no columns can take up to 60 more passes, and then some swaps of values within their columns, to make up a miss that's narrow or down to chance.
-
-A column is *coarse* if some repeated value fills more than a tenth of its rows, as in any yes-or-no column, and otherwise it's *fine*. Targets between two fine columns come first: with enough rows, such as a thousand for twenty columns, they're met as closely as if the fine columns were joined alone, give or take 0.01. If one of them misses by more than 0.005, the fine columns are joined alone, and the coarse ones are then fitted around them, as closely as that leaves room for. They only give up more than that, to 0.01 at most, if every target is then met.
-
-Look at `achieved`, since a miss is neither a failure nor a repair, and it's larger in these cases:
-
-- There are few rows. With more columns than rows, a miss can pass 0.5.
-- A column has many ties, or a value that only a few rows have, so its correlations move in large steps.
+- There are few rows, or only a few rows have some value. With more columns than rows, a miss can pass 0.5.
 - The targets are at the edge of what's possible, as repaired ones always are. They miss by 0.02 to 0.03, or by up to 0.3 among yes-or-no columns.
-- Yes-or-no columns are bound by a rule, such as "exactly one of these three" or "this one is either of those". Normal scores can't follow such a rule, and miss by about 0.2 however many rows there are.
-- Ties put a target out of reach. An event that comes one time in twenty can have at most 0.38 with a price, and gets about 0.22 with both price and demand if those two have -0.5. Such a target can pull others that involve a coarse column off by 0.1 or more.
+- Yes-or-no columns are bound by a rule, such as "exactly one of these three". They miss by about 0.2, however many rows there are.
+- Ties put a target out of reach. An event that comes one time in twenty can have at most 0.38 with a price. A higher target is accepted and approached, but can pull other targets of coarse columns off by 0.1 or more.
 
-A million rows of ten columns take 3 to 8 seconds. If the targets can't be met, or only just, they take half a minute to a minute, or up to two if many coarse columns then have to be fitted around fine ones. Repairing the targets for 300 columns takes from under a second to over ten. Naming the columns of a contradiction takes under a second among 300, and up to a minute among 1,000.
+A column is *coarse* if one repeated value fills more than a tenth of its rows, and otherwise it's *fine*. With enough rows, such as a thousand for twenty columns, the fine columns meet their targets as closely as they would alone, give or take 0.01.
+
+### Decimal places
+Rounded targets still have to agree, so one isn't always rounded to its nearest, and equal ones may be rounded differently. The furthest moves by about 1 to 3 in the last place among 20 columns, and by up to 10 among 300. So a single place can lose most of a large table's correlations, and only the list of repairs shows it.
+
+If the search finds no close rounding around the targets that have no part in the contradiction, it changes and lists some of those too. It can miss one that exists, especially with many columns, strong targets and few places.
+
+### Firm beliefs at the edge
+Firm beliefs can be exactly at the edge of what's possible, as a firm 1 is. If they also hold one another in tight rings, a repair around them can miss the least change by 0.01 or more, though it still agrees and keeps them. Such a repair can also be slow. Among 70 columns it usually takes 2 to 4 seconds, but it has taken 12, and may take longer.
+
+### Time
+| Job | About how long it takes |
+|-|-|
+| Joining a million rows of ten columns | 3 to 8 seconds, or up to 2 minutes if the targets can't be met, or only just |
+| Repairing a table of 300 columns | From under a second to over ten, and 2 to 8 more with places |
+| Naming the columns of a contradiction | Under a second among 300 columns, and up to a minute among 1,000 |
+| Filling, repairing or refusing 150 beliefs about 50 columns | Up to 4 seconds |
+| The same for 70 columns with at most ten blanks and ten firm beliefs | Up to 3 seconds, unless the firm ones are at the edge |
+| The same for 600 beliefs about 200 columns | 15 to 40 seconds. The time grows as the cube of the number that share rings, and the others cost almost nothing |
 
 ## What's proved
-The proofs cover `arrange`, `repair` and their versions for beliefs, `join`, `join_beliefs` and `Ranking.of` on Int and F64 columns, and `join_pair` on an F64 and an Int column. Other types run the same code, and are tested.
+The proofs cover `arrange`, `repair` and their forms for beliefs. They cover `join`, `join_beliefs` and `Ranking.of` on Int and F64 columns, and `join_pair` on an F64 and an Int column. Other types run the same code, and are tested.
 
-Every call ends, and uses no clock, and no source of chance but the generator that it's given. The rest holds for every call that doesn't panic.
+Every call ends, and uses no clock and no source of chance but your generator. The rest holds for every call that doesn't panic:
 
-Of the things that are only tested, three bear on many of these rules:
-- That the program is right about what contradicts. Below, "the check" is its own test of a table, and "the search" is its own attempt to fill the blanks between beliefs.
-- That a repair stays close to what you asked for. The proofs would allow it to change every target that isn't firm, even to 0, so long as each change is listed.
-- That the rows follow the returned targets. The proofs would hold even if the targets were ignored, so look at `achieved`.
+- Each returned column is an exact rearrangement of its input, and `arrange` uses each position once.
+- Each achieved correlation is Pearson's formula, in floating point, on the ranks of the two returned columns. It's none exactly when one of them has fewer than two different values.
+- The returned table is symmetric, with ones on its diagonal and numbers from -1 to 1 elsewhere. It has each firm belief's target, and `join_pair`'s target as given.
+- Every target or belief that differs in that table is listed once, with both values, and nothing else is. Only the targets above a table's diagonal count. With places, each new value has at most that many, as nearly as a float can, and isn't -0.
+- Nothing is changed unless you asked for a repair and the package found a contradiction.
+- The shortfalls are exactly the beliefs whose achieved correlation is missing, or more than 0.01 from the returned target.
+- A call is refused exactly when it has one of the faults on this page, or the package finds a contradiction that it may not repair. A refusal leaves the generator as it was.
+- What a refusal says is true of the place that it names. The package finds a contradiction among the columns that are named for one, and none if any of them is left out. If the firm beliefs contradict on their own, only they are counted.
 
-**The rows**
-- Each returned column is an exact rearrangement of its input. `arrange` and `arrange_beliefs` use each position once.
-
-**The achieved correlations**
-- They form a symmetric table with a row for each column. An entry is none exactly when one of its two columns has fewer than two different values.
-- Every other entry is Pearson's formula, in floating point, on the ranks of those two returned columns, with ties sharing theirs.
-
-**The targets, from a table**
-- The returned table is symmetric, with ones on its diagonal and a number from -1 to 1 everywhere else.
-- Every pair whose returned target differs from the one requested above the diagonal is listed once, with both values, and no other pair is.
-- With places, each listed repair's new target has at most that many decimal places, as nearly as a float can, and isn't -0.
-- No target changes unless a repair was asked for and the table failed the check.
-- `join_pair` returns its target as given, and accepts any from -1 to 1.
-
-**Refusals of a table**
-- A call is refused exactly when a value has a NaN, the columns' lengths differ, the places aren't from 1 to 6, the table is malformed, or it fails the check and no repair was asked for.
-- What a refusal says is true of the place that it names. The columns named for a contradiction fail the check together, and pass it without any one of them.
-- A refused call leaves the generator as it was.
-
-**Beliefs**
-- The returned table is symmetric, with ones on its diagonal and a number from -1 to 1 everywhere else. It has each firm belief's target.
-- Every belief whose returned target differs is listed once, in order, with both values. No other pair is, so a blank never is.
-- No belief changes unless a repair was asked for and the beliefs failed the search.
-- The shortfalls are exactly the beliefs whose achieved correlation is missing or more than 0.01 from the returned target, in order, with both values.
-- A call is refused exactly when a value has a NaN, the columns' lengths differ, a belief is invalid, the firm beliefs fail the search on their own, or the whole list fails it and no repair was asked for. The search is slightly stricter with firm beliefs.
-- What a refusal says is true of the place that it names. The columns named for a contradiction fail the search together, and pass it without any one of them. If the firm beliefs fail on their own, only they are counted.
-- A refused call leaves the generator as it was.
-
-## What's checked on every call
-- The returned targets, repaired, rounded or neither, pass the check for contradictions. A repair, a rounding or a filling that didn't would panic, and so would a repair of beliefs whose search gave up.
-- A rounding is within 1 in the last place of the furthest that the program's own rounding by hand moves a target. Any other is discarded.
-- The search for eigenvalues panics if it takes more than 30 steps for each column, and a repair panics if it produces a NaN.
+Two more rules are checked on every call. The returned targets pass the package's own check for contradictions, or the call panics. No rounded target is further from its unrounded repair than a simple rounding's furthest is, plus 1 in the last place. That simple rounding weakens the whole table until its nearest digits agree.
 
 ## What's only tested
-- That the check for contradictions is right. It's compared with determinants, with a separate search for eigenvalues, and with the correlations of real columns.
-- That a repair is the nearest, against Higham's examples and his conditions for it, and that it leaves alone the targets that have no part in the contradiction. That includes a separate group that agrees, in a table or in beliefs, with or without places.
-- That a rounding is found for every repair, how close it is, and that it leaves alone the targets that have no part. The bound is compared with a separate rounding by hand, and for three and four columns, the result is compared with every rounding nearby.
-- That the rows from a rounded repair are those of the returned table.
-- That the search for a filling finds one whenever there is one, so that a blank never causes a refusal or a repair. It's compared with the exact rule for rings, and tried on tables that agree with some of their targets left out.
-- That blanks get the greatest determinant, or its limit at the edge, and that a repair of beliefs is the least and leaves alone those that have no part in it. They're compared with exact answers, with the conditions for a greatest determinant, and with a separate search.
-- That the order of the beliefs doesn't matter, that their rows are those of the returned table, and that naming every pair is the same as giving the table.
-- How close the correlations come to their targets, and that those between fine columns come first. Targets are measured from normal scores with many kinds of ties, and then asked for.
-- That nearly full lists of beliefs are quick, and that their shortcuts solve the same equations.
-- That the rows are in random order, that tied values are placed at random, and that a constant column's targets don't affect them.
-- That rounding keeps a reported correlation from -1 to 1, and close to the textbook's.
-- That a seed repeats its rows, and the wording of the messages.
-- That no input causes a panic. The tests include tables with tiny entries, and ones at the edge of what's possible.
+- The rows follow the targets, as closely as this page says. The proofs would hold even if the targets were ignored.
+- The package is right about what contradicts, and a blank never causes a refusal or a repair.
+- A repair is the nearest, a rounding is found and is close, and both leave alone the targets that have no part. The proofs would allow any change that's listed, except to a firm belief.
+- Blanks get the greatest determinant, and the order of the beliefs doesn't matter.
+- A seed repeats its rows. The rows from a rounded repair or from beliefs are those that the returned table gives.
+- The rows are in random order, tied values are placed at random, and a constant column's targets don't affect the rows.
+- The achieved correlations are close to the textbook's, despite floating point.
+- Long lists of beliefs are settled quickly, and no input causes a panic.
+
+The tests compare the answers with slow, separate versions and with published examples. `stet prove` runs the proofs, and `stet test --scripts` runs the tests.

@@ -1,0 +1,15 @@
+#!/bin/sh
+# Runs each example in README.md, and compares what it prints with the block that follows it.
+set -e
+rm -rf tmp/readme
+mkdir -p tmp/readme
+awk '
+  /^```stet/ { file = "tmp/readme/example" ++count ".stet"; next }
+  /^```text/ { file = "tmp/readme/example" count ".txt"; next }
+  /^```/     { file = "" }
+  file       { sub("import local/", "import "); print > file }
+' README.md
+
+for example in tmp/readme/*.stet; do
+  stet run "$example" | diff "${example%.stet}.txt" -
+done
