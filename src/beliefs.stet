@@ -91,6 +91,7 @@ fn check(size: Size, beliefs: [Belief]) fails Refusal {
 
   var named = Set<(Int, Int)>()
   for at, belief in beliefs {
+    // `named` holds exactly the pairs of the earlier beliefs.
     invariant every earlier in 0..at { named.has(beliefs[earlier].pair()) }
     invariant every pair in named {
       any earlier in 0..at { beliefs[earlier].pair() == pair }
